@@ -1,0 +1,73 @@
+// Tests of the pass itself, with conditions of a user's own.
+
+import stretches { Condition, Direction }
+import ./model { every_list, expect_same_answers }
+
+// Stands for any condition at all. Its items are the positions in the list, and the verdict turns
+// when the window covers one of the ranges in `triggers`. It also checks how `find` treats it.
+data Scripted { direction: Direction, triggers: List<(Int, Int)>, start: Int = 0, end: Int = 0 }
+
+Scripted is Condition {
+  fn direction(self) -> Direction { @direction }
+
+  fn enter(edit self, item: Int) {
+    if item != @end { panic("an item entered twice or out of order") }
+    @end += 1
+  }
+
+  fn leave(edit self, item: Int) {
+    if item != @start or @start == @end { panic("an item left twice or out of order") }
+    @start += 1
+  }
+
+  fn holds(self) -> Bool {
+    if @start == @end { panic("asked about an empty window") }
+    @verdict(@start, @end)
+  }
+}
+
+fn Scripted.verdict(self, start: Int, end: Int) -> Bool {
+  @triggers.any(((from, to)) => start <= from and to <= end) == (@direction == :growing)
+}
+
+// One trigger of each size at each start makes every condition that keeps to its direction.
+test "every possible condition on up to five items gets the plain answers" {
+  direction = each(Direction.all)
+  size = each(0..=5)
+  positions = List.filled_by(size, at => at)
+  for sizes in every_list(List.filled_by(size + 1, at => at + 1), size) {
+    if sizes.size < size or positions.any(at => at + sizes[at] > size + 1) { continue }
+    script = Scripted { direction, triggers: positions.map(at => (at, at + sizes[at])) }
+    expect_same_answers(positions, script, direction, part => {
+      script.verdict(part[0], part[0] + part.size)
+    })
+  }
+}
+
+type Small = Int where 0 <= it <= 20
+
+test "so does any condition on more" (direction: Direction, size: Small, spans: [(Small, Small)]) {
+  script = Scripted { direction, triggers: spans.map(((from, more)) => (from, from + more + 1)) }
+  expect_same_answers(List.filled_by(size, at => at), script, direction, part => {
+    script.verdict(part[0], part[0] + part.size)
+  })
+}
+
+data NoBlanks {}
+data Blank {}
+
+NoBlanks is Condition {
+  fn direction(self) -> Direction { :shrinking }
+
+  fn enter(edit self, item: Char) fails Blank {
+    if item == ' ' { fail Blank {} }
+  }
+
+  fn leave(edit self, _item: Char) {}
+  fn holds(self) -> Bool { true }
+}
+
+test "a condition's own failure reaches the caller" {
+  expect stretches.find("ab".char_list(), NoBlanks {}).qualifies(0, 2)
+  expect stretches.find("ab ".char_list(), NoBlanks {}) fails Blank {}
+}

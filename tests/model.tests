@@ -1,0 +1,50 @@
+// The slow, plain version: it checks every stretch, and shares no code with the package.
+
+import stretches { Condition, Direction, Stretch }
+
+// Every stretch that passes a test, in order of start and then of end.
+pub fn every_passing<T>(items: [T], passes: fn([T]) -> Bool) -> List<Stretch> {
+  var passing = List<Stretch>()
+  for start in 0..items.size {
+    for end in start + 1..=items.size {
+      if passes(items[start..end]) { passing.push(Stretch { start, end }) }
+    }
+  }
+
+  passing
+}
+
+// Expects all of the package's answers to be those that come from checking every stretch.
+pub fn expect_same_answers<C: Condition>(
+  items: [C.Item],
+  take condition: C,
+  direction: Direction,
+  passes: fn([C.Item]) -> Bool,
+) fails C.Failure {
+  expect condition.direction() == direction
+  found = stretches.find(items, condition)
+  passing = every_passing(items, passes)
+
+  expect found.item_count() == items.size
+  for start in -1..=items.size + 1 {
+    for end in -1..=items.size + 1 {
+      expect found.qualifies(start, end) == passing.any(it => it.start == start and it.end == end)
+    }
+  }
+}
+
+// Every list of the given values, up to a size.
+pub fn every_list<T: Copy + Owned>(values: [T], max_size: Int) -> List<List<T>> {
+  var lists = [List<T>()].list(), at = 0
+  while lists[at].size < max_size {
+    for value in values {
+      var longer = copy lists[at]
+      longer.push(value)
+      lists.push(longer)
+    }
+
+    at += 1
+  }
+
+  lists
+}
