@@ -1,6 +1,6 @@
 // Tests of the pass itself, with conditions of a user's own.
 
-import stretches { Condition, Direction }
+import stretches { Condition, Direction, Stretch }
 import ./model { every_list, expect_same_answers }
 
 // Stands for any condition at all. Its items are the positions in the list, and the verdict turns
@@ -51,6 +51,27 @@ test "so does any condition on more" (direction: Direction, size: Small, spans: 
   expect_same_answers(List.filled_by(size, at => at), script, direction, part => {
     script.verdict(part[0], part[0] + part.size)
   })
+}
+
+test "ties go to the earliest stretch" {
+  positions = [0, 1, 2, 3, 4, 5]
+  triggers: List<(Int, Int)> = [(0, 2), (1, 4), (2, 5), (4, 6)]
+
+  shrinking = stretches.find(positions, Scripted { direction: :shrinking, triggers })
+  expect "{shrinking.tightest()}" == "[0..1, 1..3, 2..4, 3..5, 5..6]"
+  expect shrinking.longest() == Stretch { start: 1, end: 3 }
+  expect shrinking.shortest() == Stretch { start: 0, end: 1 }
+
+  growing = stretches.find(positions, Scripted { direction: :growing, triggers })
+  expect "{growing.tightest()}" == "[0..2, 1..4, 2..5, 4..6]"
+  expect growing.longest() == Stretch { start: 0, end: 6 }
+  expect growing.shortest() == Stretch { start: 0, end: 2 }
+}
+
+test "an empty list has no stretches" {
+  found = stretches.find(List<Int>(), Scripted { direction: each(Direction.all), triggers: [] })
+  expect found.longest() is none and found.shortest() is none
+  expect found.tightest().is_empty() and found.count() == 0
 }
 
 data NoBlanks {}

@@ -31,6 +31,27 @@ pub fn expect_same_answers<C: Condition>(
       expect found.qualifies(start, end) == passing.any(it => it.start == start and it.end == end)
     }
   }
+
+  expect found.count() == passing.size
+  expect found.longest() == passing.sorted_by(it => (it.start - it.end, it.start)).first()
+  expect found.shortest() == passing.sorted_by(it => (it.end - it.start, it.start)).first()
+  expect found.tightest() == passing.filter(it => is_tightest(it, passing, direction))
+  for start in 0..items.size {
+    from_here = passing.filter(it => it.start == start)
+    expect found.reach(start)
+      == if direction == :growing { from_here.first() } else { from_here.last() }
+  }
+}
+
+fn is_tightest(stretch: Stretch, passing: [Stretch], direction: Direction) -> Bool {
+  match direction {
+    :shrinking => not passing.any(other => is_strictly_inside(stretch, other))
+    :growing => not passing.any(other => is_strictly_inside(other, stretch))
+  }
+}
+
+fn is_strictly_inside(inner: Stretch, outer: Stretch) -> Bool {
+  inner != outer and outer.start <= inner.start and inner.end <= outer.end
 }
 
 // Every list of the given values, up to a size.
