@@ -1,0 +1,35 @@
+// Conditions on the total of a stretch's amounts.
+
+part of stretches
+
+// The amounts add up to no more than the limit. It stays true as a stretch shrinks.
+pub fn total_at_most(limit: Int) -> Total { Total { limit: :at_most(limit) } }
+
+// The amounts add up to the limit or more. It stays true as a stretch grows.
+pub fn total_at_least(limit: Int) -> Total { Total { limit: :at_least(limit) } }
+
+// An i128 holds the total of any list of Ints.
+pub type Total { limit: Limit, total: i128 = 0, entered: Int = 0 }
+
+// The first negative amount in the list. With one, a total could fall as a stretch grows, and a
+// single pass would miss stretches.
+pub data NegativeAmount { position: Int, amount: Int }
+
+NegativeAmount is Shown {
+  fn text(self) -> LogLine {
+    "a total can't include the negative amount {@amount}, at position {@position}"
+  }
+}
+
+pub Total is Condition {
+  fn direction(self) -> Direction { @limit.direction() }
+
+  fn enter(edit self, item: Int) fails NegativeAmount {
+    if item < 0 { fail NegativeAmount { position: @entered, amount: item } }
+    @total += item
+    @entered += 1
+  }
+
+  fn leave(edit self, item: Int) { @total -= item }
+  fn holds(self) -> Bool { @limit.admits(@total) }
+}

@@ -1,0 +1,39 @@
+import stretches { NegativeAmount, Stretch, find, total_at_least, total_at_most }
+import ./model { every_list, expect_same_answers }
+
+fn check_totals(amounts: [Int], limit: Int) {
+  expect_same_answers(amounts, total_at_most(limit), :shrinking, part => part.sum(i128) <= limit)
+  expect_same_answers(amounts, total_at_least(limit), :growing, part => part.sum(i128) >= limit)
+}
+
+test "the longest stretch within a budget, and the shortest to reach a target" {
+  amounts = [4, 2, 0, 1, 7, 3]
+  expect find(amounts, total_at_most(7)).longest() == Stretch { start: 0, end: 4 }
+  expect find(amounts, total_at_least(8)).shortest() == Stretch { start: 3, end: 5 }
+  expect find(amounts, total_at_least(18)).shortest() is none
+}
+
+test "small totals get the plain answers" {
+  limit = each(-1..=5)
+  for amounts in every_list([0, 1, 3], 5) { check_totals(amounts, limit) }
+}
+
+type Amount = Int where it >= 0
+
+test "any totals get the plain answers" (amounts: [Amount], limit: Int) {
+  check_totals(amounts.map(amount => Int(amount)), limit)
+}
+
+test "a total may be too large for an Int" {
+  huge = Int.max_value()
+  check_totals([huge, 1, huge, huge, 0], each(huge, huge - 1, Int.min_value()))
+}
+
+test "the first negative amount is refused, even if the answer is settled before it" {
+  condition = each(total_at_most(0), total_at_most(99), total_at_least(0), total_at_least(99))
+  expect find([-1], condition) fails NegativeAmount { position: 0, amount: -1 }
+  expect find([5, 0, 9, -2, -3], condition) fails NegativeAmount { position: 3, amount: -2 }
+}
+
+expect "{NegativeAmount { position: 3, amount: -2 }}"
+  == "a total can't include the negative amount -2, at position 3"
