@@ -1,0 +1,56 @@
+// Conditions on a stretch's spread, which is its highest value minus its lowest.
+
+part of stretches
+
+// No two values are further apart than the limit. It stays true as a stretch shrinks.
+pub fn spread_at_most(limit: Int) -> Spread { Spread { limit: :at_most(limit) } }
+
+// Some two values are at least the limit apart. It stays true as a stretch grows.
+pub fn spread_at_least(limit: Int) -> Spread { Spread { limit: :at_least(limit) } }
+
+pub type Spread {
+  limit: Limit,
+  highest: Extreme = Extreme { side: :high },
+  lowest: Extreme = Extreme { side: :low },
+}
+
+pub Spread is Condition {
+  fn direction(self) -> Direction { @limit.direction() }
+
+  fn enter(edit self, item: Int) {
+    @highest.enter(item)
+    @lowest.enter(item)
+  }
+
+  fn leave(edit self, item: Int) {
+    @highest.leave(item)
+    @lowest.leave(item)
+  }
+
+  fn holds(self) -> Bool { @limit.admits(i128(@highest.value()) - @lowest.value()) }
+}
+
+type Side = high | low
+
+fn Side.beats(self, value: Int, other: Int) -> Bool {
+  match self {
+    :high => value > other
+    :low => value < other
+  }
+}
+
+// The window's highest or lowest value. The contenders are the values that no later one beats, in
+// the order that they entered, so the first is the extreme and the next takes over when it leaves.
+type Extreme { side: Side, contenders: Deque<Int> = Deque() }
+
+fn Extreme.enter(edit self, value: Int) {
+  // An equal value has to stay, since each one that leaves takes a contender with it.
+  while @contenders.last() is some(last) and @side.beats(value, last) { @contenders.pop_back() }
+  @contenders.push_back(value)
+}
+
+fn Extreme.leave(edit self, value: Int) {
+  if @contenders[0] == value { @contenders.pop_front() }
+}
+
+fn Extreme.value(self) -> Int { @contenders[0] }

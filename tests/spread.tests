@@ -1,0 +1,33 @@
+import stretches { Stretch, find, spread_at_least, spread_at_most }
+import ./model { every_list, expect_same_answers }
+
+fn spread(values: [Int]) -> i128 {
+  sorted = values.sorted()
+  i128(sorted[sorted.size - 1]) - sorted[0]
+}
+
+fn check_spreads(values: [Int], limit: Int) {
+  expect_same_answers(values, spread_at_most(limit), :shrinking, part => spread(part) <= limit)
+  expect_same_answers(values, spread_at_least(limit), :growing, part => spread(part) >= limit)
+}
+
+test "the longest steady spell, and the quickest swing" {
+  degrees = [-3, -1, -2, -1, 4, 5, 9]
+  expect find(degrees, spread_at_most(2)).longest() == Stretch { start: 0, end: 4 }
+  expect find(degrees, spread_at_least(6)).shortest() == Stretch { start: 2, end: 5 }
+}
+
+test "small spreads get the plain answers" {
+  limit = each(-1..=4)
+  for values in every_list([-1, 0, 2], 5) { check_spreads(values, limit) }
+}
+
+test "any spreads get the plain answers" (values: [Int], limit: Int) {
+  check_spreads(values, limit)
+}
+
+test "a spread may be too large for an Int" {
+  highest = Int.max_value()
+  lowest = Int.min_value()
+  check_spreads([highest, 0, lowest, -1, highest, lowest], each(highest, highest - 1, 0, lowest))
+}
