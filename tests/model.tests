@@ -2,6 +2,9 @@
 
 import stretches { Condition, Direction, Stretch }
 
+// The checks below take about n^4 steps, so a generated list has to be short.
+pub type Short<T> = List<T> where it.size <= 24
+
 // Every stretch that passes a test, in order of start and then of end.
 pub fn every_passing<T>(items: [T], passes: fn([T]) -> Bool) -> List<Stretch> {
   var passing = List<Stretch>()

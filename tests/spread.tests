@@ -1,5 +1,5 @@
 import stretches { Stretch, find, spread_at_least, spread_at_most }
-import ./model { every_list, expect_same_answers }
+import ./model { Short, every_list, expect_same_answers }
 
 fn spread(values: [Int]) -> i128 {
   sorted = values.sorted()
@@ -22,7 +22,7 @@ test "small spreads get the plain answers" {
   for values in every_list([-1, 0, 2], 5) { check_spreads(values, limit) }
 }
 
-test "any spreads get the plain answers" (values: [Int], limit: Int) {
+test "any spreads get the plain answers" (values: Short<Int>, limit: Int) {
   check_spreads(values, limit)
 }
 

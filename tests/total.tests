@@ -1,5 +1,5 @@
 import stretches { NegativeAmount, Stretch, find, total_at_least, total_at_most }
-import ./model { every_list, expect_same_answers }
+import ./model { Short, every_list, expect_same_answers }
 
 fn check_totals(amounts: [Int], limit: Int) {
   expect_same_answers(amounts, total_at_most(limit), :shrinking, part => part.sum(i128) <= limit)
@@ -20,7 +20,7 @@ test "small totals get the plain answers" {
 
 type Amount = Int where it >= 0
 
-test "any totals get the plain answers" (amounts: [Amount], limit: Int) {
+test "any totals get the plain answers" (amounts: Short<Amount>, limit: Int) {
   check_totals(amounts.map(amount => Int(amount)), limit)
 }
 
