@@ -1,0 +1,41 @@
+// Conditions on how many of each key a stretch has to have.
+
+part of stretches
+
+// Each of the map's keys comes at least as often as the map says, and other keys don't matter. It
+// stays true as a stretch grows.
+pub fn counts_at_least<K: Key + Copy + Owned>(take required: Map<K, Int>) -> Required<K> {
+  var shortfalls = take required
+  shortfalls.retain((_, count) => count > 0)
+  Required { keys_short: shortfalls.size, shortfalls }
+}
+
+// Every one of these keys is there, in any order. One that's listed twice has to come twice. It
+// stays true as a stretch grows.
+pub fn contains_all<K: Key + Copy + Owned>(keys: [K]) -> Required<K> {
+  var required = Map<K, Int>()
+  for key in keys { required.increment(key) }
+  counts_at_least(required)
+}
+
+// A shortfall is how many more of a key the window needs, and is negative if it has some to spare.
+// `keys_short` counts those above zero.
+pub type Required<K: Key + Copy + Owned> { shortfalls: Map<K, Int>, keys_short: Int }
+
+pub Required<K> is Condition {
+  fn direction(self) -> Direction { :growing }
+
+  fn enter(edit self, item: K) {
+    edit shortfall = @shortfalls.get(item) else return
+    shortfall -= 1
+    if shortfall == 0 { @keys_short -= 1 }
+  }
+
+  fn leave(edit self, item: K) {
+    edit shortfall = @shortfalls.get(item) else return
+    if shortfall == 0 { @keys_short += 1 }
+    shortfall += 1
+  }
+
+  fn holds(self) -> Bool { @keys_short == 0 }
+}
