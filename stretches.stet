@@ -2,7 +2,7 @@
 
 pub module
 
-part src/condition, src/answers, src/limit, src/total, src/spread, src/keys, src/required
+part src/condition, src/answers, src/limit, src/total, src/spread, src/keys, src/required, src/field
 
 // Moves a window over the items once, and returns what it learned about every stretch of them. It
 // fails if the condition refuses an item.
