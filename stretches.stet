@@ -2,7 +2,15 @@
 
 pub module
 
-part src/condition, src/answers, src/limit, src/total, src/spread, src/keys, src/required, src/field
+part src/condition
+part src/answers
+part src/limit
+part src/total
+part src/spread
+part src/keys
+part src/required
+part src/field
+part src/combined
 
 // Moves a window over the items once, and returns what it learned about every stretch of them. It
 // fails if the condition refuses an item.

@@ -1,0 +1,64 @@
+import stretches { MixedDirections, NegativeAmount, Stretch, both, either, find }
+import stretches { all_distinct, contains_all, distinct_at_least, distinct_at_most }
+import stretches { spread_at_least, spread_at_most, total_at_least, total_at_most }
+import ./model { Short, expect_same_answers }
+
+type Digit = Int where 0 <= it <= 9
+
+fn has_gap(part: [Int], gap: Int) -> Bool { part.any(a => part.any(b => a - b >= gap)) }
+
+test "both asks for both conditions, and either for one" {
+  amounts = [5, 5, 5, 5, 1, 2, 3, 2]
+  cheap = total_at_most(10)
+  steady = spread_at_most(1)
+  expect find(amounts, both(cheap, steady)).longest() == Stretch { start: 5, end: 8 }
+  expect "{find(amounts, either(cheap, steady)).tightest()}" == "[0..4, 3..6, 4..8]"
+}
+
+test "nested shrinking conditions get the plain answers" (
+  digits: Short<Digit>,
+  total: u8,
+  gap: Digit,
+) {
+  varied = either(distinct_at_most<Int>(2), all_distinct<Int>())
+  condition = both(either(total_at_most(total % 32), spread_at_most(gap)), varied)
+  expect_same_answers(digits.map(Int), condition, :shrinking, part => {
+    kinds = Set.of(part).size
+    (part.sum() <= total % 32 or not has_gap(part, gap + 1)) and (kinds <= 2 or kinds == part.size)
+  })
+}
+
+test "nested growing conditions get the plain answers" (
+  digits: Short<Digit>,
+  total: u8,
+  gap: Digit,
+) {
+  varied = both(distinct_at_least<Int>(3), contains_all([0, 1]))
+  condition = either(both(total_at_least(total % 32), spread_at_least(gap)), varied)
+  expect_same_answers(digits.map(Int), condition, :growing, part => {
+    (part.sum() >= total % 32 and has_gap(part, gap))
+      or (Set.of(part).size >= 3 and part.has(0) and part.has(1))
+  })
+}
+
+test "a mix of shrinking and growing conditions is refused" {
+  shrinking = total_at_most(9)
+  growing = spread_at_least(2)
+  expect both(shrinking, growing) fails MixedDirections {}
+  expect both(growing, shrinking) fails MixedDirections {}
+  expect either(shrinking, growing) fails MixedDirections {}
+  expect either(growing, shrinking) fails MixedDirections {}
+  expect both(either(growing, contains_all([1])), all_distinct<Int>()) fails MixedDirections {}
+}
+
+test "a negative amount is refused, even if the other condition settles every stretch" {
+  expect find([1, -4], either(spread_at_most(99), total_at_most(9))) fails NegativeAmount {
+    position: 1,
+    amount: -4,
+  }
+
+  expect find([1, -4], both(total_at_most(9), spread_at_most(-1))) fails NegativeAmount {
+    position: 1,
+    amount: -4,
+  }
+}
