@@ -21,8 +21,14 @@ pub fn find<C: Condition>(items: [C.Item], take condition: C) -> Stretches fails
 
   // The window starts at the first item whose turn isn't known yet, which is at turns.size.
   for at, item in items {
+    invariant turns.size <= at and every start, turn in turns { start < turn <= at }
+    invariant never_falls(turns)
+
     window.enter(item)
     while turns.size <= at and direction.has_turned(window.holds()) {
+      invariant turns.size <= at + 1 and every start, turn in turns { start < turn <= at + 1 }
+      invariant never_falls(turns)
+
       window.leave(items[turns.size])
       turns.push(at + 1)
     }

@@ -16,6 +16,14 @@ Stretch is Shown {
 // `turns[start]` is the first end at which the verdict on `items[start..end]` has turned, or one
 // more than the number of items if it never does.
 pub type Stretches { direction: Direction, turns: List<Int> }
+  claim every start, turn in @turns { start < turn <= @turns.size + 1 }
+  claim never_falls(@turns)
+
+spec fn never_falls(turns: [Int]) -> Bool {
+  every later in 0..turns.size {
+    every start in 0..later { turns[start] <= turns[later] }
+  }
+}
 
 // The number of items that were searched.
 pub fn Stretches.item_count(self) -> Size { @turns.size }
@@ -27,8 +35,22 @@ pub fn Stretches.qualifies(self, start: Int, end: Int) -> Bool {
 
 // The longest stretch that qualifies, or the earliest of those that tie.
 pub fn Stretches.longest(self) -> Stretch? {
+  claim if result is some(found) { @has(found) }
+  claim every other: Stretch {
+    if @has(other) {
+      result is some(found) and (-found.size(), found.start) <= (-other.size(), other.start)
+    }
+  }
+
   var best: Stretch? = none
   for start in 0..@turns.size {
+    invariant if best is some(held) { held.start < start and @has(held) }
+    invariant every other: Stretch {
+      if other.start < start and @has(other) {
+        best is some(held) and (-held.size(), held.start) <= (-other.size(), other.start)
+      }
+    }
+
     candidate = @longest_from(start) else continue
     if best is some(held) and held.size() >= candidate.size() { continue }
     best = candidate
@@ -39,8 +61,22 @@ pub fn Stretches.longest(self) -> Stretch? {
 
 // The shortest stretch that qualifies, or the earliest of those that tie.
 pub fn Stretches.shortest(self) -> Stretch? {
+  claim if result is some(found) { @has(found) }
+  claim every other: Stretch {
+    if @has(other) {
+      result is some(found) and (found.size(), found.start) <= (other.size(), other.start)
+    }
+  }
+
   var best: Stretch? = none
   for start in 0..@turns.size {
+    invariant if best is some(held) { held.start < start and @has(held) }
+    invariant every other: Stretch {
+      if other.start < start and @has(other) {
+        best is some(held) and (held.size(), held.start) <= (other.size(), other.start)
+      }
+    }
+
     candidate = @shortest_from(start) else continue
     if best is some(held) and held.size() <= candidate.size() { continue }
     best = candidate
@@ -53,6 +89,13 @@ pub fn Stretches.shortest(self) -> Stretch? {
 // to meet a growing one. It's none if no stretch from there qualifies.
 pub fn Stretches.reach(self, start: Int) -> Stretch? {
   require 0 <= start < @item_count()
+  claim if result is some(found) { found.start == start and @has(found) }
+  claim every end: Int {
+    if @qualifies(start, end) {
+      result is some(found)
+        and if @direction == :shrinking { end <= found.end } else { found.end <= end }
+    }
+  }
 
   match @direction {
     :shrinking => @longest_from(start)
@@ -63,8 +106,17 @@ pub fn Stretches.reach(self, start: Int) -> Stretch? {
 // The stretches that only just qualify, earliest first. For a growing condition they can't lose an
 // item at either end, and for a shrinking one they can't gain one.
 pub fn Stretches.tightest(self) -> List<Stretch> {
+  claim every stretch: Stretch { result.has(stretch) == @is_tightest(stretch) }
+  claim every at in 1..result.size { result[at - 1].start < result[at].start }
+
   var tightest = List<Stretch>()
   for start in 0..@turns.size {
+    invariant every stretch: Stretch {
+      tightest.has(stretch) == (stretch.start < start and @is_tightest(stretch))
+    }
+
+    invariant every at in 1..tightest.size { tightest[at - 1].start < tightest[at].start }
+
     // A reach is tight at its end already, so only its start is in question.
     stretch = @reach(start) else continue
     moved_start = match @direction {
@@ -73,6 +125,13 @@ pub fn Stretches.tightest(self) -> List<Stretch> {
     }
 
     if not @qualifies(moved_start, stretch.end) { tightest.push(stretch) }
+    prove if @qualifies(moved_start, stretch.end) {
+      @has(Stretch { start: moved_start, end: stretch.end })
+    }
+
+    prove every other: Stretch {
+      if other.start == start and @is_tightest(other) { other == stretch }
+    }
   }
 
   tightest
@@ -80,9 +139,33 @@ pub fn Stretches.tightest(self) -> List<Stretch> {
 
 // How many stretches qualify. An Int wouldn't do, since 2^32 items have too many stretches for one.
 pub fn Stretches.count(self) -> i128 {
+  claim result == range_list(0, @item_count())
+    .sum(start => range_list(0, @item_count() + 1).count(end => @qualifies(start, end)))
+
   var count: i128 = 0
-  for start in 0..@turns.size { count += @last_end(start) - @first_end(start) + 1 }
+  for start in 0..@turns.size {
+    invariant count == range_list(0, start)
+      .sum(from => range_list(0, @item_count() + 1).count(end => @qualifies(from, end)))
+
+    proof count_of_ends(self, start, @item_count() + 1)
+    count += @last_end(start) - @first_end(start) + 1
+  }
+
   count
+}
+
+pub spec fn Stretches.has(self, stretch: Stretch) -> Bool { @qualifies(stretch.start, stretch.end) }
+
+// The stretch qualifies, and no other that does is around it (shrinking) or inside it (growing).
+pub spec fn Stretches.is_tightest(self, stretch: Stretch) -> Bool {
+  @has(stretch) and every other: Stretch {
+    is_rival = match @direction {
+      :shrinking => other.start <= stretch.start and stretch.end <= other.end
+      :growing => stretch.start <= other.start and other.end <= stretch.end
+    }
+
+    if is_rival and @has(other) { other == stretch } else { true }
+  }
 }
 
 fn Stretches.longest_from(self, start: Int) -> Stretch? {
@@ -109,4 +192,12 @@ fn Stretches.last_end(self, start: Int) -> Int {
     :shrinking => @turns[start] - 1
     :growing => @turns.size
   }
+}
+
+proof fn count_of_ends(found: Stretches, start: Int, below: Int) {
+  require 0 <= start < found.item_count(), 0 <= below <= found.item_count() + 1
+  claim range_list(0, below).count(end => found.qualifies(start, end))
+    == max(0, min(below, found.last_end(start) + 1) - found.first_end(start))
+
+  if below > 0 { count_of_ends(found, start, below - 1) }
 }
