@@ -11,24 +11,48 @@ part src/keys
 part src/required
 part src/field
 part src/combined
+part src/proofs/find
 
 // Moves a window over the items once, and returns what it learned about every stretch of them. It
 // fails if the condition refuses an item.
 pub fn find<C: Condition>(items: [C.Item], take condition: C) -> Stretches fails C.Failure {
+  spec rule = old condition
+
+  claim if succeeds {
+    result.item_count() == items.size and result.direction == rule.direction()
+  }
+
+  claim if rule.is_specified() { fails == items.any(item => rule.refuses(item)) }
+  claim if rule.is_specified() and succeeds {
+    every end in 1..=items.size {
+      every start in 0..end {
+        result.qualifies(start, end) == rule.is_met_by(items[start..end])
+      }
+    }
+  }
+
   direction = condition.direction()
   var window = take condition, turns = List<Int>()
   turns.reserve(items.size)
 
   // The window starts at the first item whose turn isn't known yet, which is at turns.size.
   for at, item in items {
-    invariant turns.size <= at and every start, turn in turns { start < turn <= at }
-    invariant never_falls(turns)
+    invariant are_turns_up_to(turns, at) and means_the_same(window, rule)
+    invariant if rule.is_specified() {
+      is_on_track(rule, direction, items, window, turns, at)
+        and not has_turned(rule, direction, items, turns.size, at)
+    }
 
+    prove items[turns.size..at + 1] == items[turns.size..at] + [item]
     window.enter(item)
     while turns.size <= at and direction.has_turned(window.holds()) {
-      invariant turns.size <= at + 1 and every start, turn in turns { start < turn <= at + 1 }
-      invariant never_falls(turns)
+      decreases at + 1 - turns.size
+      invariant are_turns_up_to(turns, at + 1) and means_the_same(window, rule)
+      invariant if rule.is_specified() {
+        is_on_track(rule, direction, items, window, turns, at + 1)
+      }
 
+      prove items[turns.size..at + 1] == [items[turns.size]] + items[turns.size + 1..at + 1]
       window.leave(items[turns.size])
       turns.push(at + 1)
     }

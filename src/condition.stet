@@ -7,22 +7,67 @@ pub type Direction = shrinking | growing
 
 // A condition keeps a summary of the items in a window, such as their total. It starts out empty,
 // and `find` works on its own copy, so one condition can be used for any number of lists.
+//
+// Your own condition needs only the four functions. The claims and the spec members are how the
+// ready-made ones are proved, and with the defaults they ask nothing of you.
 pub trait Condition {
   type Item
   type Failure
 
   // Never changes. If it's untrue of the condition, the answers are wrong, and nothing can tell.
   direction(self) -> Direction
+    claim if @is_specified() { keeps_to(self, result) }
 
   // Adds an item at the window's end, or fails to refuse the whole list. Every item enters, in
   // order.
   enter(edit self, item: Self.Item) fails Self.Failure
+    claim means_the_same(self, old self)
+    claim every window: [Self.Item] {
+      if (old self).summarizes(window) {
+        fails == (old self).refuses(item) and (fails or @summarizes(window + [item]))
+      }
+    }
 
   // Removes the window's first item, which is the one that's passed.
   leave(edit self, item: Self.Item)
+    claim means_the_same(self, old self)
+    claim every rest: [Self.Item] {
+      if (old self).summarizes([item] + rest) { @summarizes(rest) }
+    }
 
   // Whether the items in the window meet the condition. It isn't asked of an empty window.
   holds(self) -> Bool
+    claim every window: [Self.Item] {
+      if window.size > 0 and @summarizes(window) { result == @is_met_by(window) }
+    }
+
+  // What the condition means: the stretches that meet it, and the items that it refuses.
+  spec is_met_by(self, _stretch: [Self.Item]) -> Bool { false }
+  spec refuses(self, _item: Self.Item) -> Bool { false }
+
+  // Whether the condition's state is right for a window that has these items.
+  spec summarizes(self, _window: [Self.Item]) -> Bool { false }
+}
+
+// The condition gives the spec members, and its window is empty.
+pub spec fn Condition.is_specified(self) -> Bool { @summarizes([]) }
+
+pub spec fn means_the_same<C: Condition>(a: C, b: C) -> Bool {
+  (every stretch: [C.Item] { a.is_met_by(stretch) == b.is_met_by(stretch) })
+    and every item: C.Item { a.refuses(item) == b.refuses(item) }
+}
+
+// If the verdict on a stretch has turned, then so has the verdict on any that's around it.
+pub spec fn keeps_to<C: Condition>(condition: C, direction: Direction) -> Bool {
+  every outer: [C.Item] {
+    outer.any(item => condition.refuses(item))
+      or direction.has_turned(condition.is_met_by(outer))
+      or every end in 1..=outer.size {
+        every start in 0..end {
+          not direction.has_turned(condition.is_met_by(outer[start..end]))
+        }
+      }
+  }
 }
 
 // As a stretch gets longer, its verdict turns at most once: a shrinking condition stops holding, or

@@ -17,3 +17,10 @@ fn Limit.admits(self, measure: i128) -> Bool {
     :at_least(least) => measure >= least
   }
 }
+
+spec fn Limit.is_met_by(self, measure: Int) -> Bool {
+  match self {
+    :at_most(most) => measure <= most
+    :at_least(least) => measure >= least
+  }
+}

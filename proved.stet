@@ -1,0 +1,25 @@
+// This file is only here for its proofs, and the package's users can't import it. Each function
+// calls `find` with a ready-made condition, and claims in plain terms which stretches qualify.
+
+import ./stretches { Stretches, find }
+
+// The stretches that qualify are just those that pass the test.
+spec fn agrees<T: Exact>(found: Stretches, items: [T], passes: fn([T]) -> Bool) -> Bool {
+  found.item_count() == items.size and every end in 1..=items.size {
+    every start in 0..end { found.qualifies(start, end) == passes(items[start..end]) }
+  }
+}
+
+pub fn total_at_most(amounts: [Int], limit: Int) -> Stretches {
+  claim fails == amounts.any(amount => amount < 0)
+  claim if succeeds { agrees(result, amounts, part => part.sum() <= limit) }
+
+  find(amounts, stretches.total_at_most(limit))
+}
+
+pub fn total_at_least(amounts: [Int], limit: Int) -> Stretches {
+  claim fails == amounts.any(amount => amount < 0)
+  claim if succeeds { agrees(result, amounts, part => part.sum() >= limit) }
+
+  find(amounts, stretches.total_at_least(limit))
+}
