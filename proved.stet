@@ -23,3 +23,17 @@ pub fn total_at_least(amounts: [Int], limit: Int) -> Stretches {
 
   find(amounts, stretches.total_at_least(limit))
 }
+
+pub fn counts_at_least(keys: [Int], required: Map<Int, Int>) -> Stretches {
+  claim agrees(result, keys, part => every key, count in required { part.count_of(key) >= count })
+
+  find(keys, stretches.counts_at_least(required))
+}
+
+pub fn contains_all(keys: [Text], wanted: [Text]) -> Stretches {
+  claim agrees(result, keys, part => every key in wanted {
+    part.count_of(key) >= wanted.count_of(key)
+  })
+
+  find(keys, stretches.contains_all(wanted))
+}
