@@ -1,7 +1,7 @@
 // This file is only here for its proofs, and the package's users can't import it. Each function
 // calls `find` with a ready-made condition, and claims in plain terms which stretches qualify.
 
-import ./stretches { Stretches, find }
+import ./stretches { Stretches, distinct_count, find }
 
 // The stretches that qualify are just those that pass the test.
 spec fn agrees<T: Exact>(found: Stretches, items: [T], passes: fn([T]) -> Bool) -> Bool {
@@ -36,4 +36,22 @@ pub fn contains_all(keys: [Text], wanted: [Text]) -> Stretches {
   })
 
   find(keys, stretches.contains_all(wanted))
+}
+
+pub fn distinct_at_most(keys: [Text], limit: Int) -> Stretches {
+  claim agrees(result, keys, part => distinct_count(part) <= limit)
+
+  find(keys, stretches.distinct_at_most<Text>(limit))
+}
+
+pub fn distinct_at_least(keys: [Int], limit: Int) -> Stretches {
+  claim agrees(result, keys, part => distinct_count(part) >= limit)
+
+  find(keys, stretches.distinct_at_least<Int>(limit))
+}
+
+pub fn all_distinct(keys: [Text]) -> Stretches {
+  claim agrees(result, keys, part => part.all_distinct(key => key))
+
+  find(keys, stretches.all_distinct<Text>())
 }

@@ -15,10 +15,24 @@ pub fn distinct_at_least<K: Key + Copy + Owned>(limit: Int) -> Distinct<K> {
 pub type Distinct<K: Key + Copy + Owned> { limit: Limit, tally: Tally<K> }
 
 pub Distinct<K> is Condition {
-  fn direction(self) -> Direction { @limit.direction() }
+  fn direction(self) -> Direction {
+    prove every outer: [K] {
+      every end in 1..=outer.size {
+        every start in 0..end { distinct_count(outer[start..end]) <= distinct_count(outer) }
+      }
+    } by {
+      part_has_fewer_keys(outer, start, end)
+    }
+
+    @limit.direction()
+  }
+
   fn enter(edit self, item: K) { @tally.add(item) }
   fn leave(edit self, item: K) { @tally.remove(item) }
   fn holds(self) -> Bool { @limit.admits(@tally.counts.size) }
+
+  spec fn is_met_by(self, stretch: [K]) -> Bool { @limit.is_met_by(distinct_count(stretch)) }
+  spec fn summarizes(self, window: [K]) -> Bool { @tally.summarizes(window) }
 }
 
 // No key comes twice. It stays true as a stretch shrinks.
@@ -40,15 +54,48 @@ pub AllDistinct<K> is Condition {
   }
 
   fn holds(self) -> Bool { @tally.counts.size == @size }
+
+  spec fn is_met_by(self, stretch: [K]) -> Bool { stretch.all_distinct(key => key) }
+  spec fn summarizes(self, window: [K]) -> Bool {
+    @tally.summarizes(window) and @size == window.size
+  }
 }
 
 // How often each key is in the window. A key that isn't there has no entry.
 type Tally<K: Key + Copy + Owned> { counts: Map<K, Int> = Map() }
 
-fn Tally.add(edit self, key: K) { @counts.increment(key) }
+fn Tally.add(edit self, key: K) {
+  claim every window: [K] {
+    if (old self).summarizes(window) { @summarizes(window + [key]) }
+  }
+
+  @counts.get_or_insert(key, 0) += 1
+}
 
 fn Tally.remove(edit self, key: K) {
+  claim every rest: [K] {
+    if (old self).summarizes([key] + rest) { @summarizes(rest) }
+  } by {
+    first_key_counts_once(key, rest)
+  }
+
   edit count = @counts[key]
   count -= 1
   if count == 0 { @counts.swap_remove(key) }
+}
+
+spec fn Tally.summarizes(self, window: [K]) -> Bool {
+  @counts.size == distinct_count(window) and every key: K {
+    @counts.has(key) == window.has(key) and (@counts.get(key) else 0) == window.count_of(key)
+  }
+}
+
+// The number of different keys, with each counted where it first comes.
+pub spec fn distinct_count<K: Exact>(keys: [K]) -> Int {
+  claim 0 <= result <= keys.size
+  claim (result == keys.size) == keys.all_distinct(key => key)
+
+  last = keys.last() else return 0
+  before = keys[..keys.size - 1]
+  distinct_count(before) + if before.has(last) { 0 } else { 1 }
 }
