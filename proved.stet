@@ -24,6 +24,22 @@ pub fn total_at_least(amounts: [Int], limit: Int) -> Stretches {
   find(amounts, stretches.total_at_least(limit))
 }
 
+pub fn spread_at_most(values: [Int], limit: Int) -> Stretches {
+  claim agrees(result, values, part => every a in part {
+    every b in part { a - b <= limit }
+  })
+
+  find(values, stretches.spread_at_most(limit))
+}
+
+pub fn spread_at_least(values: [Int], limit: Int) -> Stretches {
+  claim agrees(result, values, part => any a in part {
+    any b in part { a - b >= limit }
+  })
+
+  find(values, stretches.spread_at_least(limit))
+}
+
 pub fn counts_at_least(keys: [Int], required: Map<Int, Int>) -> Stretches {
   claim agrees(result, keys, part => every key, count in required { part.count_of(key) >= count })
 

@@ -12,6 +12,7 @@ part src/required
 part src/field
 part src/combined
 part src/proofs/find
+part src/proofs/spread
 part src/proofs/keys
 
 // Moves a window over the items once, and returns what it learned about every stretch of them. It

@@ -28,6 +28,24 @@ pub Spread is Condition {
   }
 
   fn holds(self) -> Bool { @limit.admits(i128(@highest.value()) - @lowest.value()) }
+
+  spec fn is_met_by(self, stretch: [Int]) -> Bool {
+    match @limit {
+      :at_most(most) => every a in stretch {
+        every b in stretch { a - b <= most }
+      }
+      :at_least(least) => any a in stretch {
+        any b in stretch { a - b >= least }
+      }
+    }
+  }
+
+  spec fn summarizes(self, window: [Int]) -> Bool {
+    @highest.side == :high
+      and @lowest.side == :low
+      and @highest.summarizes(window)
+      and @lowest.summarizes(window)
+  }
 }
 
 type Side = high | low
@@ -44,12 +62,31 @@ fn Side.beats(self, value: Int, other: Int) -> Bool {
 type Extreme { side: Side, contenders: Deque<Int> = Deque() }
 
 fn Extreme.enter(edit self, value: Int) {
+  claim every window: [Int] {
+    if (old self).summarizes(window) { @summarizes(window + [value]) }
+  } by {
+    contenders_after_entry(@side, window, value, @contenders.size - 1)
+  }
+
+  spec before = @contenders.items()
+
   // An equal value has to stay, since each one that leaves takes a contender with it.
-  while @contenders.last() is some(last) and @side.beats(value, last) { @contenders.pop_back() }
+  while @contenders.last() is some(last) and @side.beats(value, last) {
+    decreases @contenders.size
+    invariant @contenders.size <= before.size and @contenders.items() == before[..@contenders.size]
+    invariant every at in @contenders.size..before.size { @side.beats(value, before[at]) }
+
+    @contenders.pop_back()
+  }
+
   @contenders.push_back(value)
 }
 
 fn Extreme.leave(edit self, value: Int) {
+  claim every rest: [Int] {
+    if (old self).summarizes([value] + rest) { @summarizes(rest) }
+  }
+
   if @contenders[0] == value { @contenders.pop_front() }
 }
 
