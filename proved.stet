@@ -71,3 +71,27 @@ pub fn all_distinct(keys: [Text]) -> Stretches {
 
   find(keys, stretches.all_distinct<Text>())
 }
+
+pub fn both_shrinking(amounts: [Int], total: Int, kinds: Int) -> Stretches {
+  claim fails == amounts.any(amount => amount < 0)
+  claim if succeeds {
+    agrees(result, amounts, part => part.sum() <= total and distinct_count(part) <= kinds)
+  }
+
+  find(
+    amounts,
+    stretches.both(stretches.total_at_most(total), stretches.distinct_at_most<Int>(kinds)),
+  )
+}
+
+pub fn either_growing(amounts: [Int], total: Int, kinds: Int) -> Stretches {
+  claim fails == amounts.any(amount => amount < 0)
+  claim if succeeds {
+    agrees(result, amounts, part => part.sum() >= total or distinct_count(part) >= kinds)
+  }
+
+  find(
+    amounts,
+    stretches.either(stretches.total_at_least(total), stretches.distinct_at_least<Int>(kinds)),
+  )
+}

@@ -60,6 +60,10 @@ pub fn find<C: Condition>(items: [C.Item], take condition: C) -> Stretches fails
     }
   }
 
+  proof if rule.is_specified() {
+    the_turns_settle_every_stretch(rule, direction, items, window, turns)
+  }
+
   turns.grow_to(items.size, items.size + 1)
   Stretches { direction, turns }
 }

@@ -5,12 +5,16 @@ part of stretches
 // A stretch has to meet the first condition and the second.
 pub fn both<A: Condition, B: Condition of A.Item>(take first: A, take second: B) -> Combined<A, B>
     fails MixedDirections {
+  claim fails == ((old first).direction() != (old second).direction())
+
   combine(:both, first, second)
 }
 
 // A stretch has to meet the first condition or the second, and may meet both.
 pub fn either<A: Condition, B: Condition of A.Item>(take first: A, take second: B) -> Combined<A, B>
     fails MixedDirections {
+  claim fails == ((old first).direction() != (old second).direction())
+
   combine(:either, first, second)
 }
 
@@ -20,12 +24,17 @@ fn combine<A: Condition, B: Condition of A.Item>(
   take second: B,
 ) -> Combined<A, B> fails MixedDirections {
   if first.direction() != second.direction() { fail MixedDirections {} }
-  Combined { needs, first, second }
+  Combined { needs, direction: first.direction(), first, second }
 }
 
 type Needs = both | either
 
-pub type Combined<A: Condition, B: Condition of A.Item> { needs: Needs, first: A, second: B }
+pub type Combined<A: Condition, B: Condition of A.Item> {
+  needs: Needs,
+  direction: Direction,
+  first: A,
+  second: B,
+}
 
 // One condition stays true as a stretch shrinks, and the other as it grows. Together their verdict
 // could turn twice as a stretch gets longer, and a single pass would miss stretches.
@@ -36,7 +45,7 @@ MixedDirections is Shown {
 }
 
 pub Combined<A, B> is Condition {
-  fn direction(self) -> Direction { @first.direction() }
+  fn direction(self) -> Direction { @direction }
 
   fn enter(edit self, item: A.Item) fails A.Failure | B.Failure {
     @first.enter(item)
@@ -53,5 +62,21 @@ pub Combined<A, B> is Condition {
       :both => @first.holds() and @second.holds()
       :either => @first.holds() or @second.holds()
     }
+  }
+
+  spec fn is_met_by(self, stretch: [A.Item]) -> Bool {
+    match @needs {
+      :both => @first.is_met_by(stretch) and @second.is_met_by(stretch)
+      :either => @first.is_met_by(stretch) or @second.is_met_by(stretch)
+    }
+  }
+
+  spec fn refuses(self, item: A.Item) -> Bool { @first.refuses(item) or @second.refuses(item) }
+
+  spec fn summarizes(self, window: [A.Item]) -> Bool {
+    @first.summarizes(window)
+      and @second.summarizes(window)
+      and keeps_to(@first, @direction)
+      and keeps_to(@second, @direction)
   }
 }

@@ -33,3 +33,50 @@ spec fn is_on_track<C: Condition>(
     and (every start, turn in turns { not has_turned(rule, direction, items, start, turn - 1) })
     and every start in turns.size..end { not has_turned(rule, direction, items, start, end - 1) }
 }
+
+proof fn stays_turned<C: Condition>(
+  rule: C,
+  direction: Direction,
+  items: [C.Item],
+  start: Int,
+  end: Int,
+  outer_start: Int,
+  outer_end: Int,
+) {
+  require keeps_to(rule, direction), every item in items { not rule.refuses(item) }
+  require 0 <= outer_start <= start < end <= outer_end <= items.size
+  claim if has_turned(rule, direction, items, start, end) {
+    has_turned(rule, direction, items, outer_start, outer_end)
+  }
+
+  outer = items[outer_start..outer_end]
+  prove outer[start - outer_start..end - outer_start] == items[start..end]
+  prove not outer.any(item => rule.refuses(item))
+}
+
+// At the end of the pass, a stretch has turned just if it gets as far as its start's turn.
+proof fn the_turns_settle_every_stretch<C: Condition>(
+  rule: C,
+  direction: Direction,
+  items: [C.Item],
+  window: C,
+  turns: [Int],
+) {
+  require keeps_to(rule, direction), are_turns_up_to(turns, items.size)
+  require is_on_track(rule, direction, items, window, turns, items.size)
+  require not has_turned(rule, direction, items, turns.size, items.size)
+  claim every end in 1..=items.size {
+    every start in 0..end {
+      direction.has_turned(rule.is_met_by(items[start..end]))
+        == (start < turns.size and end >= turns[start])
+    }
+  } by {
+    if start >= turns.size {
+      stays_turned(rule, direction, items, start, end, turns.size, items.size)
+    } else if end >= turns[start] {
+      stays_turned(rule, direction, items, start, turns[start], start, end)
+    } else {
+      stays_turned(rule, direction, items, start, end, start, turns[start] - 1)
+    }
+  }
+}
