@@ -5,7 +5,7 @@ import ./stretches { Stretches, distinct_count, find }
 
 // The stretches that qualify are just those that pass the test.
 spec fn agrees<T: Exact>(found: Stretches, items: [T], passes: fn([T]) -> Bool) -> Bool {
-  found.item_count() == items.size and every end in 1..=items.size {
+  found.is_valid() and found.item_count() == items.size and every end in 1..=items.size {
     every start in 0..end { found.qualifies(start, end) == passes(items[start..end]) }
   }
 }

@@ -21,7 +21,7 @@ pub fn find<C: Condition>(items: [C.Item], take condition: C) -> Stretches fails
   spec rule = old condition
 
   claim if succeeds {
-    result.item_count() == items.size and result.direction == rule.direction()
+    result.is_valid() and result.item_count() == items.size and result.direction == rule.direction()
   }
 
   claim if rule.is_specified() { fails == items.any(item => rule.refuses(item)) }

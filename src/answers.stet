@@ -16,8 +16,12 @@ Stretch is Shown {
 // `turns[start]` is the first end at which the verdict on `items[start..end]` has turned, or one
 // more than the number of items if it never does.
 pub type Stretches { direction: Direction, turns: List<Int> }
-  claim every start, turn in @turns { start < turn <= @turns.size + 1 }
-  claim never_falls(@turns)
+
+// `find` claims this of its result. If it were a claim on the type, every importer would have to
+// prove `find` again for each of its own conditions.
+pub spec fn Stretches.is_valid(self) -> Bool {
+  never_falls(@turns) and every start, turn in @turns { start < turn <= @turns.size + 1 }
+}
 
 spec fn never_falls(turns: [Int]) -> Bool {
   every later in 0..turns.size {
@@ -106,13 +110,19 @@ pub fn Stretches.reach(self, start: Int) -> Stretch? {
 // The stretches that only just qualify, earliest first. For a growing condition they can't lose an
 // item at either end, and for a shrinking one they can't gain one.
 pub fn Stretches.tightest(self) -> List<Stretch> {
-  claim every stretch: Stretch { result.has(stretch) == @is_tightest(stretch) }
+  claim if @is_valid() {
+    every stretch: Stretch { result.has(stretch) == @is_tightest(stretch) }
+  }
+
   claim every at in 1..result.size { result[at - 1].start < result[at].start }
 
   var tightest = List<Stretch>()
   for start in 0..@turns.size {
-    invariant every stretch: Stretch {
-      tightest.has(stretch) == (stretch.start < start and @is_tightest(stretch))
+    invariant every stretch in tightest { stretch.start < start }
+    invariant if @is_valid() {
+      every stretch: Stretch {
+        tightest.has(stretch) == (stretch.start < start and @is_tightest(stretch))
+      }
     }
 
     invariant every at in 1..tightest.size { tightest[at - 1].start < tightest[at].start }
@@ -125,12 +135,12 @@ pub fn Stretches.tightest(self) -> List<Stretch> {
     }
 
     if not @qualifies(moved_start, stretch.end) { tightest.push(stretch) }
-    prove if @qualifies(moved_start, stretch.end) {
+    prove if @is_valid() and @qualifies(moved_start, stretch.end) {
       @has(Stretch { start: moved_start, end: stretch.end })
     }
 
     prove every other: Stretch {
-      if other.start == start and @is_tightest(other) { other == stretch }
+      if @is_valid() and other.start == start and @is_tightest(other) { other == stretch }
     }
   }
 
@@ -139,15 +149,13 @@ pub fn Stretches.tightest(self) -> List<Stretch> {
 
 // How many stretches qualify. An Int wouldn't do, since 2^32 items have too many stretches for one.
 pub fn Stretches.count(self) -> i128 {
-  claim result == range_list(0, @item_count())
-    .sum(start => range_list(0, @item_count() + 1).count(end => @qualifies(start, end)))
+  claim if @is_valid() { result == @count_before(@item_count()) }
 
   var count: i128 = 0
   for start in 0..@turns.size {
-    invariant count == range_list(0, start)
-      .sum(from => range_list(0, @item_count() + 1).count(end => @qualifies(from, end)))
+    invariant if @is_valid() { count == @count_before(start) }
 
-    proof count_of_ends(self, start, @item_count() + 1)
+    proof if @is_valid() { count_of_ends(self, start, @item_count() + 1) }
     count += @last_end(start) - @first_end(start) + 1
   }
 
@@ -166,6 +174,12 @@ pub spec fn Stretches.is_tightest(self, stretch: Stretch) -> Bool {
 
     if is_rival and @has(other) { other == stretch } else { true }
   }
+}
+
+// How many stretches qualify and start before this position, counted one by one.
+pub spec fn Stretches.count_before(self, position: Int) -> Int {
+  range_list(0, position)
+    .sum(start => range_list(0, @item_count() + 1).count(end => @qualifies(start, end)))
 }
 
 fn Stretches.longest_from(self, start: Int) -> Stretch? {
@@ -195,7 +209,7 @@ fn Stretches.last_end(self, start: Int) -> Int {
 }
 
 proof fn count_of_ends(found: Stretches, start: Int, below: Int) {
-  require 0 <= start < found.item_count(), 0 <= below <= found.item_count() + 1
+  require found.is_valid(), 0 <= start < found.item_count(), 0 <= below <= found.item_count() + 1
   claim range_list(0, below).count(end => found.qualifies(start, end))
     == max(0, min(below, found.last_end(start) + 1) - found.first_end(start))
 
