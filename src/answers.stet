@@ -118,14 +118,11 @@ pub fn Stretches.tightest(self) -> List<Stretch> {
 
   var tightest = List<Stretch>()
   for start in 0..@turns.size {
-    invariant every stretch in tightest { stretch.start < start }
     invariant if @is_valid() {
       every stretch: Stretch {
         tightest.has(stretch) == (stretch.start < start and @is_tightest(stretch))
       }
     }
-
-    invariant every at in 1..tightest.size { tightest[at - 1].start < tightest[at].start }
 
     // A reach is tight at its end already, so only its start is in question.
     stretch = @reach(start) else continue
@@ -138,10 +135,6 @@ pub fn Stretches.tightest(self) -> List<Stretch> {
     prove if @is_valid() and @qualifies(moved_start, stretch.end) {
       @has(Stretch { start: moved_start, end: stretch.end })
     }
-
-    prove every other: Stretch {
-      if @is_valid() and other.start == start and @is_tightest(other) { other == stretch }
-    }
   }
 
   tightest
@@ -153,8 +146,6 @@ pub fn Stretches.count(self) -> i128 {
 
   var count: i128 = 0
   for start in 0..@turns.size {
-    invariant if @is_valid() { count == @count_before(start) }
-
     proof if @is_valid() { count_of_ends(self, start, @item_count() + 1) }
     count += @last_end(start) - @first_end(start) + 1
   }

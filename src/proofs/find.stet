@@ -48,10 +48,6 @@ proof fn stays_turned<C: Condition>(
   claim if has_turned(rule, direction, items, start, end) {
     has_turned(rule, direction, items, outer_start, outer_end)
   }
-
-  outer = items[outer_start..outer_end]
-  prove outer[start - outer_start..end - outer_start] == items[start..end]
-  prove not outer.any(item => rule.refuses(item))
 }
 
 // At the end of the pass, a stretch has turned just if it gets as far as its start's turn.

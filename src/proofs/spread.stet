@@ -32,11 +32,9 @@ proof fn contenders_after_entry(side: Side, window: [Int], value: Int, kept: Int
 
   if window.size == 0 { return }
   later = contenders_of(side, window[1..])
-  prove (window + [value])[1..] == window[1..] + [value]
   if later.size > 0 and outranks(side, later[0], window[0]) {
     contenders_after_entry(side, window[1..], value, kept)
   } else {
-    prove every at in 0..later.size { later[at] == before[at + 1] }
     contenders_after_entry(side, window[1..], value, max(kept - 1, 0))
   }
 }
