@@ -12,6 +12,7 @@ part src/required
 part src/field
 part src/combined
 part src/proofs/find
+part src/proofs/answers
 part src/proofs/spread
 part src/proofs/keys
 

@@ -2,10 +2,10 @@
 
 part of stretches
 
-// No two values are further apart than the limit. It stays true as a stretch shrinks.
+// The spread is no more than the limit. It stays true as a stretch shrinks.
 pub fn spread_at_most(limit: Int) -> Spread { Spread { limit: :at_most(limit) } }
 
-// Some two values are at least the limit apart. It stays true as a stretch grows.
+// The spread is the limit or more. It stays true as a stretch grows.
 pub fn spread_at_least(limit: Int) -> Spread { Spread { limit: :at_least(limit) } }
 
 pub type Spread {

@@ -35,6 +35,7 @@ pub fn expect_same_answers<C: Condition>(
     }
   }
 
+  expect passing.all(it => it.size() == items[it.start..it.end].size)
   expect found.count() == passing.size
   expect found.longest() == passing.sorted_by(it => (it.start - it.end, it.start)).first()
   expect found.shortest() == passing.sorted_by(it => (it.end - it.start, it.start)).first()
