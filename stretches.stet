@@ -61,8 +61,15 @@ pub fn find<C: Condition>(items: [C.Item], take condition: C) -> Stretches fails
     }
   }
 
-  proof if rule.is_specified() {
-    the_turns_settle_every_stretch(rule, direction, items, window, turns)
+  prove every end in 1..=items.size {
+    every start in 0..end {
+      if rule.is_specified() {
+        has_turned(rule, direction, items, start, end)
+          == (start < turns.size and end >= turns[start])
+      }
+    }
+  } by {
+    turns_settle(rule, direction, items, window, turns, start, end)
   }
 
   turns.grow_to(items.size, items.size + 1)

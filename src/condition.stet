@@ -59,6 +59,8 @@ pub spec fn means_the_same<C: Condition>(a: C, b: C) -> Bool {
 
 // If the verdict on a stretch has turned, then so has the verdict on any that's around it.
 pub spec fn keeps_to<C: Condition>(condition: C, direction: Direction) -> Bool {
+  opaque
+
   every outer: [C.Item] {
     outer.any(item => condition.refuses(item))
       or direction.has_turned(condition.is_met_by(outer))

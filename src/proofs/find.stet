@@ -28,7 +28,7 @@ spec fn is_on_track<C: Condition>(
 ) -> Bool {
   turns.size <= end <= items.size
     and window.summarizes(items[turns.size..end])
-    and (every item in items[..end] { not rule.refuses(item) })
+    and (every at in 0..end { not rule.refuses(items[at]) })
     and (every start, turn in turns { has_turned(rule, direction, items, start, turn) })
     and (every start, turn in turns { not has_turned(rule, direction, items, start, turn - 1) })
     and every start in turns.size..end { not has_turned(rule, direction, items, start, end - 1) }
@@ -43,36 +43,42 @@ proof fn stays_turned<C: Condition>(
   outer_start: Int,
   outer_end: Int,
 ) {
-  require keeps_to(rule, direction), every item in items { not rule.refuses(item) }
+  require keeps_to(rule, direction), every at in 0..items.size { not rule.refuses(items[at]) }
   require 0 <= outer_start <= start < end <= outer_end <= items.size
   claim if has_turned(rule, direction, items, start, end) {
     has_turned(rule, direction, items, outer_start, outer_end)
   }
+
+  // The inner stretch is part of the outer one, which is all that `keeps_to` needs.
+  outer = items[outer_start..outer_end]
+  prove outer[start - outer_start..end - outer_start] == items[start..end]
+  prove not outer.any(item => rule.refuses(item))
+  unfold keeps_to(rule, direction)
 }
 
 // At the end of the pass, a stretch has turned just if it gets as far as its start's turn.
-proof fn the_turns_settle_every_stretch<C: Condition>(
+proof fn turns_settle<C: Condition>(
   rule: C,
   direction: Direction,
   items: [C.Item],
   window: C,
   turns: [Int],
+  start: Int,
+  end: Int,
 ) {
   require keeps_to(rule, direction), are_turns_up_to(turns, items.size)
   require is_on_track(rule, direction, items, window, turns, items.size)
   require not has_turned(rule, direction, items, turns.size, items.size)
-  claim every end in 1..=items.size {
-    every start in 0..end {
-      direction.has_turned(rule.is_met_by(items[start..end]))
-        == (start < turns.size and end >= turns[start])
-    }
-  } by {
-    if start >= turns.size {
-      stays_turned(rule, direction, items, start, end, turns.size, items.size)
-    } else if end >= turns[start] {
-      stays_turned(rule, direction, items, start, turns[start], start, end)
-    } else {
-      stays_turned(rule, direction, items, start, end, start, turns[start] - 1)
-    }
+  require 0 <= start < end <= items.size
+  claim has_turned(rule, direction, items, start, end)
+    == (start < turns.size and end >= turns[start])
+
+  // Each case compares the stretch with one whose verdict the pass saw.
+  if start >= turns.size {
+    stays_turned(rule, direction, items, start, end, turns.size, items.size)
+  } else if end >= turns[start] {
+    stays_turned(rule, direction, items, start, turns[start], start, end)
+  } else {
+    stays_turned(rule, direction, items, start, end, start, turns[start] - 1)
   }
 }
