@@ -1,6 +1,7 @@
 // Tests of the pass itself, with conditions of a user's own.
 
-import stretches { Condition, Direction, Stretch }
+import arrays
+import stretches { Condition, Direction, Stretch, both, either }
 import ./model { every_list, expect_same_answers }
 
 // Stands for any condition at all. Its items are the positions in the list, and the verdict turns
@@ -30,6 +31,8 @@ fn Scripted.verdict(self, start: Int, end: Int) -> Bool {
   @triggers.any(((from, to)) => start <= from and to <= end) == (@direction == :growing)
 }
 
+fn Scripted.passes(self, part: [Int]) -> Bool { @verdict(part[0], part[0] + part.size) }
+
 // One trigger of each size at each start makes every condition that keeps to its direction.
 test "every possible condition on up to five items gets the plain answers" {
   direction = each(Direction.all)
@@ -38,18 +41,64 @@ test "every possible condition on up to five items gets the plain answers" {
   for sizes in every_list(List.filled_by(size + 1, at => at + 1), size) {
     if sizes.size < size or positions.any(at => at + sizes[at] > size + 1) { continue }
     script = Scripted { direction, triggers: positions.map(at => (at, at + sizes[at])) }
-    expect_same_answers(positions, script, direction, part => {
-      script.verdict(part[0], part[0] + part.size)
-    })
+    expect_same_answers(positions, script, direction, part => script.passes(part))
   }
 }
 
 type Small = Int where 0 <= it <= 20
 
-test "so does any condition on more" (direction: Direction, size: Small, spans: [(Small, Small)]) {
-  script = Scripted { direction, triggers: spans.map(((from, more)) => (from, from + more + 1)) }
-  expect_same_answers(List.filled_by(size, at => at), script, direction, part => {
-    script.verdict(part[0], part[0] + part.size)
+// Where a trigger starts, and how many more items than one it has.
+type Spans = List<(Small, Small)>
+
+fn script_of(direction: Direction, spans: Spans) -> Scripted {
+  Scripted { direction, triggers: spans.map(((from, more)) => (from, from + more + 1)) }
+}
+
+test "so does any condition on more" (direction: Direction, size: Small, spans: Spans) {
+  script = script_of(direction, spans)
+  expect_same_answers(
+    List.filled_by(size, at => at),
+    script,
+    direction,
+    part => script.passes(part),
+  )
+}
+
+test "both and either pass each item to each condition once, in order" (
+  direction: Direction,
+  size: Small,
+  first_spans: Spans,
+  second_spans: Spans,
+) {
+  positions = List.filled_by(size, at => at)
+  first = script_of(direction, first_spans)
+  second = script_of(direction, second_spans)
+  expect_same_answers(positions, both(first, second), direction, part => {
+    first.passes(part) and second.passes(part)
+  })
+
+  expect_same_answers(positions, either(first, second), direction, part => {
+    first.passes(part) or second.passes(part)
+  })
+}
+
+data Row { position: Int }
+
+fn position(row: Row) -> Int { row.position }
+
+test "so do conditions on a field, however they're nested" (
+  direction: Direction,
+  size: Small,
+  spans: [Spans; 3],
+) {
+  rows = List.filled_by(size, at => Row { position: at })
+  [a, b, c] = arrays.map(spans, some_spans => script_of(direction, some_spans))
+  expect_same_answers(rows, a.of(position), direction, part => a.passes(part.map(position)))
+
+  nested = both(a.of(position), either(b, c).of(position))
+  expect_same_answers(rows, nested, direction, part => {
+    positions = part.map(position)
+    a.passes(positions) and (b.passes(positions) or c.passes(positions))
   })
 }
 
