@@ -29,7 +29,8 @@ A *shrinking* condition stays true as a stretch shrinks, and a *growing* one sta
 - `both(a, b)` and `either(a, b)` combine two conditions, and can be nested. They fail with `MixedDirections` if one is shrinking and the other growing.
 - `find` fails with `NegativeAmount { position, amount }` if a total is given a negative amount.
 - `condition.of(field)` applies a condition to your own items. `field` is a named function, and you have to import `Condition`.
-- For a condition of your own, implement `Condition` with `direction`, `enter`, `leave` and `holds`, as the demo's `FewHeavy` does. Leave it to `find` to call the last three. Nothing can check that your `direction` is true, and if it isn't, the answers are wrong.
+- For a condition of your own, implement `Condition` with `direction`, `enter`, `leave` and `holds`, as the demo's `FewHeavy` does. Nothing can check that your `direction` is true, and if it isn't, the answers are wrong.
+- `find` starts by calling `empty_window`, so a ready-made condition forgets any items that you've passed to its `enter`. In your own condition it does nothing unless you write it, so either do that or give `find` an unused one.
 
 ```stet
 import acme/stretches { Condition, Stretch }

@@ -36,6 +36,7 @@ pub fn find<C: Condition>(items: [C.Item], take condition: C) -> Stretches fails
 
   direction = condition.direction()
   var window = take condition, turns = List<Int>()
+  window.empty_window()
   turns.reserve(items.size)
 
   // The window starts at the first item whose turn isn't known yet, which is at turns.size.

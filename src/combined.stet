@@ -47,6 +47,11 @@ MixedDirections is Shown {
 pub Combined<A, B> is Condition {
   fn direction(self) -> Direction { @direction }
 
+  fn empty_window(edit self) {
+    @first.empty_window()
+    @second.empty_window()
+  }
+
   fn enter(edit self, item: A.Item) fails A.Failure | B.Failure {
     @first.enter(item)
     @second.enter(item)
@@ -76,6 +81,13 @@ pub Combined<A, B> is Condition {
   spec fn summarizes(self, window: [A.Item]) -> Bool {
     @first.summarizes(window)
       and @second.summarizes(window)
+      and keeps_to(@first, @direction)
+      and keeps_to(@second, @direction)
+  }
+
+  spec fn is_specified(self) -> Bool {
+    @first.is_specified()
+      and @second.is_specified()
       and keeps_to(@first, @direction)
       and keeps_to(@second, @direction)
   }

@@ -5,11 +5,11 @@ part of stretches
 // The way in which a stretch can change, and be sure to go on meeting a condition.
 pub type Direction = shrinking | growing
 
-// A condition keeps a summary of the items in a window, such as their total. It starts out empty,
-// and `find` works on its own copy, so one condition can be used for any number of lists.
+// A condition keeps a summary of the items in a window, such as their total. `find` works on
+// its own copy, so one condition can be used for any number of lists.
 //
-// Your own condition needs only the four functions. The claims and the spec members are how the
-// ready-made ones are proved, and with the defaults they ask nothing of you.
+// Your own condition needs only `direction`, `enter`, `leave` and `holds`. The claims and the spec
+// members are how the ready-made ones are proved, and with the defaults they ask nothing of you.
 pub trait Condition {
   type Item
   type Failure
@@ -17,6 +17,13 @@ pub trait Condition {
   // Never changes. If it's untrue of the condition, the answers are wrong, and nothing can tell.
   direction(self) -> Direction
     claim if @is_specified() { keeps_to(self, result) }
+
+  // Forgets any items that have entered. `find` calls it first, since anyone can call `enter`. The
+  // default does nothing, which is right for a condition that `find` is only given unused.
+  empty_window(edit self) {
+    claim means_the_same(self, old self)
+    claim if (old self).is_specified() { @summarizes([]) }
+  }
 
   // Adds an item at the window's end, or fails to refuse the whole list. Every item enters, in
   // order.
@@ -47,10 +54,10 @@ pub trait Condition {
 
   // Whether the condition's state is right for a window that has these items.
   spec summarizes(self, _window: [Self.Item]) -> Bool { false }
-}
 
-// The condition gives the spec members, and its window is empty.
-pub spec fn Condition.is_specified(self) -> Bool { @summarizes([]) }
+  // The condition gives the spec members, and `empty_window` would leave its window empty.
+  spec is_specified(self) -> Bool { @summarizes([]) }
+}
 
 pub spec fn means_the_same<C: Condition>(a: C, b: C) -> Bool {
   (every stretch: [C.Item] { a.is_met_by(stretch) == b.is_met_by(stretch) })

@@ -12,6 +12,7 @@ pub type OfField<T, C: Condition> { inner: C, field: fn(T) -> C.Item }
 
 pub OfField<T, C> is Condition {
   fn direction(self) -> Direction { @inner.direction() }
+  fn empty_window(edit self) { @inner.empty_window() }
   fn enter(edit self, item: T) fails C.Failure { @inner.enter(@field(item)) }
   fn leave(edit self, item: T) { @inner.leave(@field(item)) }
   fn holds(self) -> Bool { @inner.holds() }

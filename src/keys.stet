@@ -27,12 +27,14 @@ pub Distinct<K> is Condition {
     @limit.direction()
   }
 
+  fn empty_window(edit self) { @tally = Tally {} }
   fn enter(edit self, item: K) { @tally.add(item) }
   fn leave(edit self, item: K) { @tally.remove(item) }
   fn holds(self) -> Bool { @limit.admits(@tally.counts.size) }
 
   spec fn is_met_by(self, stretch: [K]) -> Bool { @limit.is_met_by(distinct_count(stretch)) }
   spec fn summarizes(self, window: [K]) -> Bool { @tally.summarizes(window) }
+  spec fn is_specified(self) -> Bool { true }
 }
 
 // No key comes twice. It stays true as a stretch shrinks.
@@ -42,6 +44,7 @@ pub type AllDistinct<K: Key + Copy + Owned> { tally: Tally<K>, size: Int = 0 }
 
 pub AllDistinct<K> is Condition {
   fn direction(self) -> Direction { :shrinking }
+  fn empty_window(edit self) { self = all_distinct<K>() }
 
   fn enter(edit self, item: K) {
     @tally.add(item)
@@ -56,9 +59,12 @@ pub AllDistinct<K> is Condition {
   fn holds(self) -> Bool { @tally.counts.size == @size }
 
   spec fn is_met_by(self, stretch: [K]) -> Bool { stretch.all_distinct(key => key) }
+
   spec fn summarizes(self, window: [K]) -> Bool {
     @tally.summarizes(window) and @size == window.size
   }
+
+  spec fn is_specified(self) -> Bool { true }
 }
 
 // How often each key is in the window. A key that isn't there has no entry.

@@ -16,6 +16,7 @@ pub type Spread {
 
 pub Spread is Condition {
   fn direction(self) -> Direction { @limit.direction() }
+  fn empty_window(edit self) { self = Spread { limit: @limit } }
 
   fn enter(edit self, item: Int) {
     @highest.enter(item)
@@ -46,6 +47,8 @@ pub Spread is Condition {
       and @highest.summarizes(window)
       and @lowest.summarizes(window)
   }
+
+  spec fn is_specified(self) -> Bool { true }
 }
 
 type Side = high | low

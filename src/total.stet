@@ -23,6 +23,7 @@ NegativeAmount is Shown {
 
 pub Total is Condition {
   fn direction(self) -> Direction { @limit.direction() }
+  fn empty_window(edit self) { self = Total { limit: @limit } }
 
   fn enter(edit self, item: Int) fails NegativeAmount {
     if item < 0 { fail NegativeAmount { position: @entered, amount: item } }
@@ -36,4 +37,5 @@ pub Total is Condition {
   spec fn is_met_by(self, stretch: [Int]) -> Bool { @limit.is_met_by(stretch.sum()) }
   spec fn refuses(self, item: Int) -> Bool { item < 0 }
   spec fn summarizes(self, window: [Int]) -> Bool { @total == window.sum() }
+  spec fn is_specified(self) -> Bool { true }
 }

@@ -1,0 +1,50 @@
+// `enter` and `leave` are public, so a condition may have been used before `find` gets it.
+
+import stretches { Condition, NegativeAmount, both, either, find }
+import ./model { Short }
+
+type Digit = Int where 0 <= it <= 5
+
+// The first `gone` of the earlier items leave again, and the rest stay in the window.
+fn expect_use_is_forgotten<C: Copy + Condition of Int>(
+  condition: C,
+  earlier: [Int],
+  gone: Size,
+  items: [Int],
+) fails C.Failure {
+  var used = copy condition
+  for item in earlier { used.enter(item) }
+  for item in earlier.first_items(gone) { used.leave(item) }
+
+  found = find(items, used)
+  expected = find(items, condition)
+  for start in 0..items.size { expect found.reach(start) == expected.reach(start) }
+}
+
+fn doubled(amount: Int) -> Int { 2 * amount }
+
+test "an item that entered earlier isn't counted" {
+  var condition = stretches.total_at_most(5)
+  condition.enter(4)
+  expect "{find([1, 1, 1, 1], condition).tightest()}" == "[0..4]"
+  expect find([1, -1], condition) fails NegativeAmount { position: 1, amount: -1 }
+}
+
+test "a used condition gets a new one's answers" (
+  earlier_digits: Short<Digit>,
+  gone: Digit,
+  digits: Short<Digit>,
+  limit: Digit,
+) {
+  earlier = earlier_digits.map(Int)
+  items = digits.map(Int)
+  total = stretches.total_at_most(3 * limit)
+  spread = stretches.spread_at_most(limit)
+  distinct = stretches.distinct_at_most<Int>(limit)
+  expect_use_is_forgotten(total, earlier, gone, items)
+  expect_use_is_forgotten(spread, earlier, gone, items)
+  expect_use_is_forgotten(distinct, earlier, gone, items)
+  expect_use_is_forgotten(stretches.all_distinct<Int>(), earlier, gone, items)
+  expect_use_is_forgotten(stretches.contains_all<Int>([0, 1, limit]), earlier, gone, items)
+  expect_use_is_forgotten(both(total.of(doubled), either(spread, distinct)), earlier, gone, items)
+}
