@@ -1,7 +1,7 @@
 // This file is only here for its proofs, and the package's users can't import it. Each function
 // calls `find` with a ready-made condition, and claims in plain terms which stretches qualify.
 
-import ./stretches { Stretches, distinct_count, find }
+import ./stretches { Condition, OfField, Stretches, Total, distinct_count, find, values_of }
 
 // The stretches that qualify are just those that pass the test.
 spec fn agrees<T: Exact>(found: Stretches, items: [T], passes: fn([T]) -> Bool) -> Bool {
@@ -94,4 +94,61 @@ pub fn either_growing(amounts: [Int], total: Int, kinds: Int) -> Stretches {
     amounts,
     stretches.either(stretches.total_at_least(total), stretches.distinct_at_least<Int>(kinds)),
   )
+}
+
+pub data Delivery { part: Text, kilos: Int }
+
+fn part_name(delivery: Delivery) -> Text { delivery.part }
+fn kilos(delivery: Delivery) -> Int { delivery.kilos }
+
+spec fn weight(run: [Delivery]) -> Int {
+  opaque
+
+  run.sum(delivery => delivery.kilos)
+}
+
+spec fn has_parts(run: [Delivery], wanted: [Text]) -> Bool {
+  opaque
+
+  every part in wanted { run.map(part_name).count_of(part) >= wanted.count_of(part) }
+}
+
+proof fn kilos_add_up(run: [Delivery]) { claim values_of(kilos, run).sum() == weight(run) }
+
+fn at_most_kilos(limit: Int) -> OfField<Delivery, Total> {
+  claim every run: [Delivery] { result.is_met_by(run) == (weight(run) <= limit) } by {
+    kilos_add_up(run)
+  }
+
+  stretches.total_at_most(limit).of(kilos)
+}
+
+fn at_least_kilos(limit: Int) -> OfField<Delivery, Total> {
+  claim every run: [Delivery] { result.is_met_by(run) == (weight(run) >= limit) } by {
+    kilos_add_up(run)
+  }
+
+  stretches.total_at_least(limit).of(kilos)
+}
+
+pub fn total_of_field(deliveries: [Delivery], limit: Int) -> Stretches {
+  claim fails == deliveries.any(delivery => delivery.kilos < 0)
+  claim if succeeds { agrees(result, deliveries, run => weight(run) <= limit) }
+
+  find(deliveries, at_most_kilos(limit))
+}
+
+// README.md's second example.
+pub fn both_of_fields(deliveries: [Delivery], wanted: [Text], limit: Int) -> Stretches {
+  claim fails == deliveries.any(delivery => delivery.kilos < 0)
+  claim if succeeds {
+    agrees(result, deliveries, run => has_parts(run, wanted) and weight(run) >= limit)
+  }
+
+  has_every_part = stretches.contains_all(wanted).of(part_name)
+  prove every run: [Delivery] { has_every_part.is_met_by(run) == has_parts(run, wanted) } by {
+    prove values_of(part_name, run) == run.map(part_name)
+  }
+
+  find(deliveries, stretches.both(has_every_part, at_least_kilos(limit)))
 }

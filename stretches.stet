@@ -15,6 +15,7 @@ part src/proofs/find
 part src/proofs/answers
 part src/proofs/spread
 part src/proofs/keys
+part src/proofs/field
 
 // Moves a window over the items once, and returns what it learned about every stretch of them. It
 // fails if the condition refuses an item.
@@ -47,7 +48,13 @@ pub fn find<C: Condition>(items: [C.Item], take condition: C) -> Stretches fails
         and not has_turned(rule, direction, items, turns.size, at)
     }
 
-    prove items[turns.size..at + 1] == items[turns.size..at] + [item]
+    prove every start in turns.size..at {
+      if rule.is_specified() { not has_turned(rule, direction, items, start, at) }
+    } by {
+      stays_turned(rule, direction, items, start, at, turns.size, at)
+    }
+
+    prove identical(items[turns.size..at + 1], items[turns.size..at] + [item])
     window.enter(item)
     while turns.size <= at and direction.has_turned(window.holds()) {
       decreases at + 1 - turns.size
@@ -56,7 +63,10 @@ pub fn find<C: Condition>(items: [C.Item], take condition: C) -> Stretches fails
         is_on_track(rule, direction, items, window, turns, at + 1)
       }
 
-      prove items[turns.size..at + 1] == [items[turns.size]] + items[turns.size + 1..at + 1]
+      prove identical(
+        items[turns.size..at + 1],
+        [items[turns.size]] + items[turns.size + 1..at + 1],
+      )
       window.leave(items[turns.size])
       turns.push(at + 1)
     }

@@ -43,15 +43,15 @@ proof fn stays_turned<C: Condition>(
   outer_start: Int,
   outer_end: Int,
 ) {
-  require keeps_to(rule, direction), every at in 0..items.size { not rule.refuses(items[at]) }
   require 0 <= outer_start <= start < end <= outer_end <= items.size
+  require keeps_to(rule, direction), every at in 0..outer_end { not rule.refuses(items[at]) }
   claim if has_turned(rule, direction, items, start, end) {
     has_turned(rule, direction, items, outer_start, outer_end)
   }
 
   // The inner stretch is part of the outer one, which is all that `keeps_to` needs.
   outer = items[outer_start..outer_end]
-  prove outer[start - outer_start..end - outer_start] == items[start..end]
+  prove identical(outer[start - outer_start..end - outer_start], items[start..end])
   prove not outer.any(item => rule.refuses(item))
   unfold keeps_to(rule, direction)
 }

@@ -1,0 +1,66 @@
+#!/bin/sh
+# An importer whose own claim rests on `find` proves this package's conditions again, at its own
+# types and fields. That has to work even if its fields may panic, loop, borrow or give floats.
+set -eu
+
+package=$PWD
+project=$(mktemp -d)
+trap 'rm -rf "$project"' EXIT
+cd "$project"
+stet new . tool empty
+stet add "$package" acme/stretches
+
+cat > src/main.stet <<'END'
+import acme/stretches { Condition, Direction, both, either, find }
+
+data Order { town: Text, price: F64, boxes: List<Int> }
+
+fn price(order: Order) -> F64 { order.price }
+fn box_kilos(order: Order, box: Int) -> Int { order.boxes[box] * 25 }
+fn route(order: Order) -> (Text, Int) { (order.town, order.boxes.size) }
+fn word_size(word: Str) -> Int { word.size }
+
+fn first_digit(number: Int) -> Int {
+  var rest = number
+  while rest >= 10 { rest /= 10 }
+  rest
+}
+
+data FewCostly { costly: Int = 0 }
+
+FewCostly is Condition {
+  fn direction(self) -> Direction { :shrinking }
+  fn enter(edit self, price: F64) { if price > 99.5 { @costly += 1 } }
+  fn leave(edit self, price: F64) { if price > 99.5 { @costly -= 1 } }
+  fn holds(self) -> Bool { @costly <= 1 }
+}
+
+fn searched_orders(orders: [Order]) -> Int {
+  claim if succeeds { result == orders.size }
+
+  light = stretches.total_at_most(100).of(box_kilos(_, 0))
+  alike = stretches.spread_at_most(3).of(first_digit).of(box_kilos(_, 1))
+  apart = stretches.all_distinct<(Text, Int)>().of(route)
+  find(orders, either(both(light, alike), both(apart, FewCostly {}.of(price)))).item_count()
+}
+
+fn searched_words(words: [Str]) -> Int {
+  claim if succeeds { result == words.size }
+
+  find(words, stretches.total_at_most(9).of(word_size)).item_count()
+}
+
+// The package's claims say which stretches qualify, and not just how many items there were.
+fn fit_one_line(words: [Str]) -> Bool {
+  require words.size > 0
+  claim if succeeds { result == (stretches.values_of(word_size, words).sum() <= 80) }
+
+  find(words, stretches.total_at_most(80).of(word_size)).qualifies(0, words.size)
+}
+
+fn main() {
+  orders = [Order { town: "Ely", price: 9.5, boxes: [1, 2] }]
+  Console.print("{searched_orders(orders)} {searched_words(["a"])} {fit_one_line(["a"])}")
+}
+END
+stet prove --thorough
