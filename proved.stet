@@ -96,6 +96,66 @@ pub fn either_growing(amounts: [Int], total: Int, kinds: Int) -> Stretches {
   )
 }
 
+pub fn both_growing(amounts: [Int], total: Int, kinds: Int) -> Stretches {
+  claim fails == amounts.any(amount => amount < 0)
+  claim if succeeds {
+    agrees(result, amounts, part => part.sum() >= total and distinct_count(part) >= kinds)
+  }
+
+  find(
+    amounts,
+    stretches.both(stretches.total_at_least(total), stretches.distinct_at_least<Int>(kinds)),
+  )
+}
+
+pub fn either_shrinking(amounts: [Int], total: Int, kinds: Int) -> Stretches {
+  claim fails == amounts.any(amount => amount < 0)
+  claim if succeeds {
+    agrees(result, amounts, part => part.sum() <= total or distinct_count(part) <= kinds)
+  }
+
+  find(
+    amounts,
+    stretches.either(stretches.total_at_most(total), stretches.distinct_at_most<Int>(kinds)),
+  )
+}
+
+pub fn nested_shrinking(amounts: [Int], total: Int, kinds: Int, gap: Int) -> Stretches {
+  claim fails == amounts.any(amount => amount < 0)
+  claim if succeeds {
+    agrees(
+      result,
+      amounts,
+      part => (part.sum() <= total or distinct_count(part) <= kinds)
+        and (is_within(part, gap) or part.all_distinct(key => key)),
+    )
+  }
+
+  small = stretches.either(stretches.total_at_most(total), stretches.distinct_at_most<Int>(kinds))
+  steady = stretches.either(stretches.spread_at_most(gap), stretches.all_distinct<Int>())
+  find(amounts, stretches.both(small, steady))
+}
+
+pub fn nested_growing(amounts: [Int], total: Int, kinds: Int, wanted: Int) -> Stretches {
+  claim fails == amounts.any(amount => amount < 0)
+  claim if succeeds {
+    agrees(
+      result,
+      amounts,
+      part => part.has(wanted) or (part.sum() >= total and distinct_count(part) >= kinds),
+    )
+  }
+
+  large = stretches.both(stretches.total_at_least(total), stretches.distinct_at_least<Int>(kinds))
+  find(amounts, stretches.either(stretches.contains_all([wanted]), large))
+}
+
+spec fn is_within(values: [Int], gap: Int) -> Bool {
+  every a in values {
+    every b in values { a - b <= gap }
+  }
+}
+
 pub data Delivery { part: Text, kilos: Int }
 
 fn part_name(delivery: Delivery) -> Text { delivery.part }
