@@ -1,7 +1,12 @@
 // This file is only here for its proofs, and the package's users can't import it. Each function
 // calls `find` with a ready-made condition, and claims in plain terms which stretches qualify.
 
-import ./stretches { Condition, OfField, Stretches, Total, distinct_count, find, values_of }
+part proved/refusals
+
+import ./stretches {
+  AllDistinct, Combined, Condition, Distinct, NegativeAmount, OfField, Spread, Stretches, Total,
+}
+import ./stretches { distinct_count, find, values_of }
 
 // The stretches that qualify are just those that pass the test.
 spec fn agrees<T: Exact>(found: Stretches, items: [T], passes: fn([T]) -> Bool) -> Bool {

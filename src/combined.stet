@@ -85,6 +85,10 @@ pub Combined<A, B> is Condition {
       and keeps_to(@second, @direction)
   }
 
+  spec fn has_counted(self, entered: Int) -> Bool {
+    @first.has_counted(entered) and @second.has_counted(entered)
+  }
+
   spec fn is_specified(self) -> Bool {
     @first.is_specified()
       and @second.is_specified()

@@ -23,6 +23,7 @@ pub trait Condition {
   empty_window(edit self) {
     claim means_the_same(self, old self)
     claim if (old self).is_specified() { @summarizes([]) }
+    claim @has_counted(0)
   }
 
   // Adds an item at the window's end, or fails to refuse the whole list. Every item enters, in
@@ -34,12 +35,18 @@ pub trait Condition {
         fails == (old self).refuses(item) and (fails or @summarizes(window + [item]))
       }
     }
+    claim every entered: Size {
+      if succeeds and (old self).has_counted(entered) { @has_counted(entered + 1) }
+    }
 
   // Removes the window's first item, which is the one that's passed.
   leave(edit self, item: Self.Item)
     claim means_the_same(self, old self)
     claim every rest: [Self.Item] {
       if (old self).summarizes([item] + rest) { @summarizes(rest) }
+    }
+    claim every entered: Size {
+      if (old self).has_counted(entered) { @has_counted(entered) }
     }
 
   // Whether the items in the window meet the condition. It isn't asked of an empty window.
@@ -54,6 +61,9 @@ pub trait Condition {
 
   // Whether the condition's state is right for a window that has these items.
   spec summarizes(self, _window: [Self.Item]) -> Bool { false }
+
+  // Whether its state is right once this many items have entered, including any that have left.
+  spec has_counted(self, _entered: Int) -> Bool { true }
 
   // The condition gives the spec members, and `empty_window` would leave its window empty.
   spec is_specified(self) -> Bool { @summarizes([]) }

@@ -62,3 +62,14 @@ test "a negative amount is refused, even if the other condition settles every st
     amount: -4,
   }
 }
+
+test "the first negative amount is named, however deep the total is" (
+  before: Short<Digit>,
+  after: Short<Int>,
+  limit: Digit,
+) {
+  condition = either(contains_all([1]), both(spread_at_least(limit), total_at_least(limit)))
+  amounts = before.map(Int) + [-7] + after
+  expect find(amounts, condition) fails NegativeAmount(problem)
+    and problem == NegativeAmount { position: before.size, amount: -7 }
+}

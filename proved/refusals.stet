@@ -1,0 +1,45 @@
+// A `NegativeAmount` names the first negative amount and its position, even if the total is inside
+// another condition or has been used before. A combined one is specified if it came from `both` or
+// `either`.
+
+part of proved
+
+spec fn names_the_first(problem: NegativeAmount, amounts: [Int]) -> Bool {
+  amounts.get(problem.position) == problem.amount
+    and problem.amount < 0
+    and every at in 0..problem.position { amounts[at] >= 0 }
+}
+
+pub fn refusal_by_total(amounts: [Int], condition: Total) -> Stretches {
+  claim fails == amounts.any(amount => amount < 0)
+  claim if fails NegativeAmount(problem) { names_the_first(problem, amounts) }
+
+  find(amounts, condition)
+}
+
+pub fn refusal_by_second(amounts: [Int], condition: Combined<Distinct<Int>, Total>) -> Stretches {
+  claim if condition.is_specified() { fails == amounts.any(amount => amount < 0) }
+  claim if condition.is_specified() and fails NegativeAmount(problem) {
+    names_the_first(problem, amounts)
+  }
+
+  find(amounts, condition)
+}
+
+pub type Nested = Combined<Combined<Total, Distinct<Int>>, Combined<Spread, AllDistinct<Int>>>
+
+pub fn refusal_by_nested(amounts: [Int], condition: Nested) -> Stretches {
+  claim if condition.is_specified() { fails == amounts.any(amount => amount < 0) }
+  claim if condition.is_specified() and fails NegativeAmount(problem) {
+    names_the_first(problem, amounts)
+  }
+
+  find(amounts, condition)
+}
+
+pub fn refusal_by_field(deliveries: [Delivery], limit: Int) -> Stretches {
+  claim fails == deliveries.any(delivery => delivery.kilos < 0)
+  claim if fails NegativeAmount(problem) { names_the_first(problem, deliveries.map(kilos)) }
+
+  find(deliveries, at_most_kilos(limit))
+}
