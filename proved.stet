@@ -2,9 +2,11 @@
 // calls `find` with a ready-made condition, and claims in plain terms which stretches qualify.
 
 part proved/refusals
+part proved/panics
 
 import ./stretches {
-  AllDistinct, Combined, Condition, Distinct, NegativeAmount, OfField, Spread, Stretches, Total,
+  AllDistinct, Combined, Condition, Distinct, NegativeAmount, OfField, Required, Spread, Stretches,
+  Total,
 }
 import ./stretches { distinct_count, find, values_of }
 

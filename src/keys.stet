@@ -75,19 +75,31 @@ fn Tally.add(edit self, key: K) {
     if (old self).summarizes(window) { @summarizes(window + [key]) }
   }
 
+  spec before = self
   @counts.get_or_insert(key, 0) += 1
+
+  // The proofs that nothing panics read this body in place of the claim, so they need it as a step.
+  prove every window: [K] {
+    if before.summarizes(window) { @summarizes(window + [key]) }
+  }
 }
 
 fn Tally.remove(edit self, key: K) {
   claim every rest: [K] {
     if (old self).summarizes([key] + rest) { @summarizes(rest) }
-  } by {
-    first_key_counts_once(key, rest)
   }
 
+  spec before = self
   edit count = @counts[key]
   count -= 1
   if count == 0 { @counts.swap_remove(key) }
+
+  // As in `add`, this repeats the claim for the proofs that nothing panics.
+  prove every rest: [K] {
+    if before.summarizes([key] + rest) { @summarizes(rest) }
+  } by {
+    first_key_counts_once(key, rest)
+  }
 }
 
 spec fn Tally.summarizes(self, window: [K]) -> Bool {

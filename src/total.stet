@@ -36,7 +36,12 @@ pub Total is Condition {
 
   spec fn is_met_by(self, stretch: [Int]) -> Bool { @limit.is_met_by(stretch.sum()) }
   spec fn refuses(self, item: Int) -> Bool { item < 0 }
-  spec fn summarizes(self, window: [Int]) -> Bool { @total == window.sum() }
+
+  // The last two parts are why the total can't overflow.
+  spec fn summarizes(self, window: [Int]) -> Bool {
+    @total == window.sum() and window.all(amount => amount >= 0) and 0 <= @total <= (@entered << 63)
+  }
+
   spec fn has_counted(self, entered: Int) -> Bool { @entered == entered }
   spec fn is_specified(self) -> Bool { true }
 }

@@ -1,7 +1,7 @@
-import stretches { MixedDirections, NegativeAmount, Stretch, both, either, find }
+import stretches { Condition, MixedDirections, NegativeAmount, Stretch, both, either, find }
 import stretches { all_distinct, contains_all, distinct_at_least, distinct_at_most }
 import stretches { spread_at_least, spread_at_most, total_at_least, total_at_most }
-import ./model { Short, expect_same_answers }
+import ./model { Short, every_list, expect_same_answers }
 
 type Digit = Int where 0 <= it <= 9
 
@@ -72,4 +72,30 @@ test "the first negative amount is named, however deep the total is" (
   amounts = before.map(Int) + [-7] + after
   expect find(amounts, condition) fails NegativeAmount(problem)
     and problem == NegativeAmount { position: before.size, amount: -7 }
+}
+
+data Reading { amount: Int, level: Int }
+
+fn amount(reading: Reading) -> Int { reading.amount }
+fn level(reading: Reading) -> Int { reading.level }
+
+test "nothing overflows inside a combination of fields" {
+  highest = Int.max_value()
+  limit = each(Int.min_value(), 0, highest)
+  choices = [
+    Reading { amount: highest, level: Int.min_value() },
+    Reading { amount: highest, level: highest },
+    Reading { amount: 0, level: 0 },
+  ]
+
+  steady = either(spread_at_most(limit), distinct_at_most<Int>(limit)).of(level)
+  for readings in every_list(choices, 4) {
+    condition = both(total_at_most(limit).of(amount), steady)
+    expect_same_answers(readings, condition, :shrinking, part => {
+      levels = part.map(level)
+      is_steady =
+        levels.all(a => levels.all(b => i128(a) - b <= limit)) or Set.of(levels).size <= limit
+      part.map(amount).sum(i128) <= limit and is_steady
+    })
+  }
 }

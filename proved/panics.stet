@@ -1,0 +1,54 @@
+// The other claims are about calls that return. These say that every call does return, or refuses
+// its list: nothing overflows, no index is out of range and no loop goes on forever.
+
+part of proved
+
+// This is proved for each type of condition that the functions below give it.
+fn search<C: Condition>(items: [C.Item], take condition: C) -> Stretches fails C.Failure {
+  proved require condition.is_specified()
+  claim never panics
+  claim terminates
+
+  find(items, condition)
+}
+
+pub fn search_totals(amounts: [Int], condition: Total) { _ = search(amounts, condition) }
+pub fn search_spreads(values: [Int], condition: Spread) { _ = search(values, condition) }
+pub fn search_distinct(keys: [Int], condition: Distinct<Int>) { _ = search(keys, condition) }
+
+pub fn search_all_distinct(keys: [Text], condition: AllDistinct<Text>) {
+  _ = search(keys, condition)
+}
+
+pub fn search_required(keys: [Text], condition: Required<Text>) { _ = search(keys, condition) }
+
+pub fn search_two_totals(amounts: [Int], first: Total, second: Total) {
+  _ = search(amounts, stretches.both(first, second))
+  _ = search(amounts, stretches.either(first, second))
+}
+
+pub fn search_field_totals(deliveries: [Delivery], condition: Total) {
+  _ = search(deliveries, condition.of(kilos))
+}
+
+pub fn build_required(wanted: [Text], required: Map<Text, Int>) {
+  claim never panics
+  claim terminates
+
+  _ = (stretches.contains_all(wanted), stretches.counts_at_least(required))
+}
+
+pub fn search_and_ask(values: [Int], condition: Spread, start: Int, end: Int) {
+  ask_everything(find(values, condition), start, end)
+}
+
+// `find` claims that its result is valid, whatever the condition.
+fn ask_everything(found: Stretches, start: Int, end: Int) {
+  proved require found.is_valid()
+  claim never panics
+  claim terminates
+
+  _ = (found.longest(), found.shortest(), found.tightest(), found.count())
+  _ = found.qualifies(start, end)
+  if 0 <= start < found.item_count() { _ = found.reach(start) }
+}
