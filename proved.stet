@@ -3,10 +3,11 @@
 
 part proved/refusals
 part proved/panics
+part proved/order
 
 import ./stretches {
-  AllDistinct, Combined, Condition, Distinct, NegativeAmount, OfField, Required, Spread, Stretches,
-  Total,
+  AllDistinct, Combined, Condition, Direction, Distinct, NegativeAmount, OfField, Required, Spread,
+  Stretches, Total,
 }
 import ./stretches { distinct_count, find, values_of }
 

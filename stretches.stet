@@ -43,7 +43,7 @@ pub fn find<C: Condition>(items: [C.Item], take condition: C) -> Stretches fails
   // The window starts at the first item whose turn isn't known yet, which is at turns.size.
   for at, item in items {
     invariant are_turns_up_to(turns, at) and means_the_same(window, rule)
-    invariant window.has_counted(at)
+    invariant window.has_counted(at, turns.size)
     invariant if rule.is_specified() {
       is_on_track(rule, direction, items, window, turns, at)
         and not has_turned(rule, direction, items, turns.size, at)
@@ -60,7 +60,7 @@ pub fn find<C: Condition>(items: [C.Item], take condition: C) -> Stretches fails
     while turns.size <= at and direction.has_turned(window.holds()) {
       decreases at + 1 - turns.size
       invariant are_turns_up_to(turns, at + 1) and means_the_same(window, rule)
-      invariant window.has_counted(at + 1)
+      invariant window.has_counted(at + 1, turns.size)
       invariant if rule.is_specified() {
         is_on_track(rule, direction, items, window, turns, at + 1)
       }

@@ -85,8 +85,8 @@ pub Combined<A, B> is Condition {
       and keeps_to(@second, @direction)
   }
 
-  spec fn has_counted(self, entered: Int) -> Bool {
-    @first.has_counted(entered) and @second.has_counted(entered)
+  spec fn has_counted(self, entered: Int, left: Int) -> Bool {
+    @first.has_counted(entered, left) and @second.has_counted(entered, left)
   }
 
   spec fn is_specified(self) -> Bool {

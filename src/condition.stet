@@ -23,7 +23,7 @@ pub trait Condition {
   empty_window(edit self) {
     claim means_the_same(self, old self)
     claim if (old self).is_specified() { @summarizes([]) }
-    claim @has_counted(0)
+    claim @has_counted(0, 0)
   }
 
   // Adds an item at the window's end, or fails to refuse the whole list. Every item enters, in
@@ -35,8 +35,8 @@ pub trait Condition {
         fails == (old self).refuses(item) and (fails or @summarizes(window + [item]))
       }
     }
-    claim every entered: Size {
-      if succeeds and (old self).has_counted(entered) { @has_counted(entered + 1) }
+    claim every entered: Size, left: Size {
+      if succeeds and (old self).has_counted(entered, left) { @has_counted(entered + 1, left) }
     }
 
   // Removes the window's first item, which is the one that's passed.
@@ -45,8 +45,8 @@ pub trait Condition {
     claim every rest: [Self.Item] {
       if (old self).summarizes([item] + rest) { @summarizes(rest) }
     }
-    claim every entered: Size {
-      if (old self).has_counted(entered) { @has_counted(entered) }
+    claim every entered: Size, left: Size {
+      if (old self).has_counted(entered, left) { @has_counted(entered, left + 1) }
     }
 
   // Whether the items in the window meet the condition. It isn't asked of an empty window.
@@ -62,8 +62,8 @@ pub trait Condition {
   // Whether the condition's state is right for a window that has these items.
   spec summarizes(self, _window: [Self.Item]) -> Bool { false }
 
-  // Whether its state is right once this many items have entered, including any that have left.
-  spec has_counted(self, _entered: Int) -> Bool { true }
+  // Whether its state is right once this many items have entered, and this many have left.
+  spec has_counted(self, _entered: Int, _left: Int) -> Bool { true }
 
   // The condition gives the spec members, and `empty_window` would leave its window empty.
   spec is_specified(self) -> Bool { @summarizes([]) }

@@ -49,7 +49,7 @@ pub Mapped<T, V, C> is Condition {
     values.size == window.size and @inner.summarizes(values)
   }
 
-  spec fn has_counted(self, entered: Int) -> Bool { @inner.has_counted(entered) }
+  spec fn has_counted(self, entered: Int, left: Int) -> Bool { @inner.has_counted(entered, left) }
   spec fn is_specified(self) -> Bool { @inner.is_specified() }
 }
 

@@ -75,6 +75,11 @@ fn Tally.add(edit self, key: K) {
     if (old self).summarizes(window) { @summarizes(window + [key]) }
   }
 
+  // This is why the count can't overflow.
+  prove every window: [K] {
+    if @summarizes(window) { (@counts.get(key) else 0) <= window.size }
+  }
+
   spec before = self
   @counts.get_or_insert(key, 0) += 1
 

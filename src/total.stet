@@ -42,6 +42,6 @@ pub Total is Condition {
     @total == window.sum() and window.all(amount => amount >= 0) and 0 <= @total <= (@entered << 63)
   }
 
-  spec fn has_counted(self, entered: Int) -> Bool { @entered == entered }
+  spec fn has_counted(self, entered: Int, _left: Int) -> Bool { @entered == entered }
   spec fn is_specified(self) -> Bool { true }
 }
