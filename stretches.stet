@@ -49,26 +49,24 @@ pub fn find<C: Condition>(items: [C.Item], take condition: C) -> Stretches fails
         and not has_turned(rule, direction, items, turns.size, at)
     }
 
+    // The window hasn't turned, so nor has any later start in it.
     prove every start in turns.size..at {
       if rule.is_specified() { not has_turned(rule, direction, items, start, at) }
     } by {
       stays_turned(rule, direction, items, start, at, turns.size, at)
     }
 
-    prove identical(items[turns.size..at + 1], items[turns.size..at] + [item])
     window.enter(item)
     while turns.size <= at and direction.has_turned(window.holds()) {
       decreases at + 1 - turns.size
       invariant are_turns_up_to(turns, at + 1) and means_the_same(window, rule)
+
+      // One item has left for each turn.
       invariant window.has_counted(at + 1, turns.size)
       invariant if rule.is_specified() {
         is_on_track(rule, direction, items, window, turns, at + 1)
       }
 
-      prove identical(
-        items[turns.size..at + 1],
-        [items[turns.size]] + items[turns.size + 1..at + 1],
-      )
       window.leave(items[turns.size])
       turns.push(at + 1)
     }

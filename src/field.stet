@@ -25,6 +25,8 @@ pub Mapped<T, V, C> is Condition {
 
   fn enter(edit self, item: T) fails C.Failure {
     value = read_field(@field, item)
+
+    // The inner window gains the value just as this one gains the item.
     proof value_joins(@field, item, value)
     @inner.enter(value)
   }

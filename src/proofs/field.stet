@@ -39,9 +39,5 @@ proof fn field_keeps_to<T, V, C: Condition of V>(mapped: Mapped<T, V, C>, direct
     values_line_up(mapped.field, outer)
     values_line_up(mapped.field, outer[start..end])
     prove identical(values_of(mapped.field, outer[start..end]), values[start..end])
-    prove not values.any(value => mapped.inner.refuses(value))
-    unfold keeps_to(mapped.inner, direction)
   }
-
-  unfold keeps_to(mapped, direction)
 }
