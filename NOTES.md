@@ -6,9 +6,9 @@
 - **Can amounts have fractions?** We say no: totals and spreads are of Ints. A running total of floats drifts as items leave, so its answers wouldn't match checking every stretch.
 
 ## Rules that must always hold
-1. I get the same answers as if I had checked every stretch: the longest, the shortest, the tightest, the reach from each start and the count.
+1. I get the same answers as if I had checked every stretch: the longest, the shortest, the tightest, the reach from each start and the count. That's so even if I've used a ready-made condition before.
 2. When two stretches tie, I get the earlier one.
 3. Each of my items enters the window at most once and leaves it at most once, in order.
-4. A negative amount in a total is refused, wherever it is in my list, and no other amount is.
+4. A negative amount in a total is refused, wherever it is in my list, and no other amount is. The refusal names the first one, and its position.
 5. A mix of shrinking and growing conditions is refused, and no other combination is.
 6. However large my numbers are, no total, spread or count overflows.

@@ -69,14 +69,33 @@ test "the shortest run with every part and at least 100 kg" {
 The last two and `reach` take constant time, and the rest take linear time. A `Stretches` holds 8 bytes for each item. On ten million random Ints below 1,000, `find` took 0.1 to 0.5 seconds, depending on the condition.
 
 ## What's proved
-These hold for every list and limit, whenever the call returns. Keys are proved as Ints or as Texts (proved.stet).
-- With each ready-made condition, the stretches that qualify are exactly those that checking every stretch would find.
-- So they are with `both` and `either`. That's proved for one pair each, of a total and a number of distinct keys.
+These hold for every list and limit. A proof is about particular types, which proved.stet and proved/ choose: keys are Ints or Texts, and a field is one that a record stores.
+
+**The answers,** whenever the call returns:
+- With each ready-made condition, the stretches that qualify are exactly those that checking every stretch would find. A condition that you've already called `enter` on starts from an empty window.
+- So they are with `both` and `either`. That's proved for a total and a number of distinct keys in all four pairings, and for one nested condition in each direction.
+- So they are with `.of(field)`. That's proved for `total_at_most` of a field, and for the condition in the second example above.
 - The longest, the shortest, the tightest, each reach and the count are right for the stretches that qualify, and ties go to the earliest.
-- A total refuses a list exactly when it has a negative amount. `both` and `either` refuse a pair exactly when its directions differ.
+
+**Refusals:**
+- A total refuses a list exactly when it has a negative amount, and so does each of the conditions above that has a total in it.
+- A `NegativeAmount` names the first negative amount and its position. That's proved for a total by itself, of a field, second in a pair and first in a nested condition.
+- `both` and `either` refuse a pair exactly when its directions differ.
+
+**One pass:** each item enters at most once and leaves at most once, in order, and `holds` is never asked of an empty window. That's proved whatever a condition answers, when it's given straight to `find`, through `.of`, or through two levels of `both` and `either`.
+
+**No panics,** unless memory runs out:
+- `find` ends, and nothing in it overflows or panics, with each ready-made condition by itself, with a total of a field and with a pair of totals.
+- The same goes for every question about its result, except `reach` at a start that has no item.
+
+## Where the proofs stop
+- Other combinations, keys and fields use the same code, but aren't proved here. If you write a claim about your own call of `find`, Stet proves the package's claims again at your types. test/importer.sh does that, with fields that may panic.
+- Nothing is proved about which stretches meet a condition of your own, or a combination that has one. `find` trusts its `direction`. It also trusts that its window is empty after `empty_window`, so if yours wraps a ready-made condition, pass that call on.
+- Your own calls of `enter`, `leave` and `holds` can panic, as when an item leaves a window that it wasn't in.
+- `stet add` reports 20 unproved guards, since it judges each function for any caller and any state. They stay as run-time checks. The proofs above show that none can fail in the searches that they cover. In any other, a slip there would panic and not give a wrong answer.
 
 ## What's only tested
-- `.of(field)`, nested combinations and conditions of your own. Their answers are compared with checking every stretch (tests/model.tests), as are those of every possible condition on up to five items.
-- That each item enters and leaves at most once, in order, and that ten million items get the right answers (test/large.stet).
-- Which position and amount a `NegativeAmount` reports.
-- That nothing overflows at the ends of Int's range. Arithmetic and indexes that aren't proved are checked at run time, so a slip there would panic and not give a wrong answer.
+- The answers for conditions of your own, and for other combinations and fields. They're compared with checking every stretch (tests/model.tests), as are those of every possible condition on up to five items.
+- That nothing overflows or panics in other combinations and fields, including at the ends of Int's range.
+- That the time is linear. test/large.stet runs ten million items through each kind of condition, including fields, Text keys, and rising, falling and equal values.
+- That `reach` panics at a start that has no item (test/reach.sh), and that the examples above run in an importing project (test/readme.sh).
