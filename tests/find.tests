@@ -1,6 +1,5 @@
 // Tests of the pass itself, with conditions of a user's own.
 
-import arrays
 import stretches { Condition, Direction, Stretch, both, either }
 import ./model { every_list, expect_same_answers }
 
@@ -92,7 +91,9 @@ test "so do conditions on a field, however they're nested" (
   spans: [Spans; 3],
 ) {
   rows = List.filled_by(size, at => Row { position: at })
-  [a, b, c] = arrays.map(spans, some_spans => script_of(direction, some_spans))
+  a = script_of(direction, spans[0])
+  b = script_of(direction, spans[1])
+  c = script_of(direction, spans[2])
   expect_same_answers(rows, a.of(position), direction, part => a.passes(part.map(position)))
 
   nested = both(a.of(position), either(b, c).of(position))
