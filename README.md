@@ -89,7 +89,7 @@ These hold for every list and limit. A proof is about particular types, which pr
 - The same goes for every question about its result, except `reach` at a start that has no item.
 
 ## Where the proofs stop
-- Other combinations, keys and fields use the same code, but aren't proved here. If you write a claim about your own call of `find`, Stet proves the package's claims again at your types. test/importer.sh does that, with fields that may panic.
+- Other combinations, keys and fields use the same code, but aren't proved here. If you write a claim about your own call of `find`, Stet proves again, at your types, those of the package's claims that it rests on. test/importer.sh does that, with fields that may panic.
 - Nothing is proved about which stretches meet a condition of your own, or a combination that has one. `find` trusts its `direction`. It also trusts that its window is empty after `empty_window`, so if yours wraps a ready-made condition, pass that call on.
 - Your own calls of `enter`, `leave` and `holds` can panic, as when an item leaves a window that it wasn't in.
 - `stet add` reports 20 unproved guards, since it judges each function for any caller and any state. They stay as run-time checks. The proofs above show that none can fail in the searches that they cover. In any other, a slip there would panic and not give a wrong answer.
