@@ -15,3 +15,10 @@ test "the demo prints its answers" {
     "Longest run with one heavy delivery: days 1 to 6 (frame, wheel, wheel, saddle, wheel)",
   ]
 }
+
+test "our own condition doesn't count a delivery that entered before the search" {
+  frame = Delivery { day: 1, part: "frame", kilos: 80 }
+  var condition = FewHeavy { allowed: 1 }
+  condition.enter(frame)
+  expect stretches.find([frame], condition).longest() == Stretch { start: 0, end: 1 }
+}
