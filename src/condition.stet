@@ -8,8 +8,8 @@ pub type Direction = shrinking | growing
 // A condition keeps a summary of the items in a window, such as their total. `find` works on
 // its own copy, so one condition can be used for any number of lists.
 //
-// Your own condition needs only `direction`, `enter`, `leave` and `holds`. The claims and the spec
-// members are how the ready-made ones are proved, and with the defaults they ask nothing of you.
+// Your own condition needs `direction`, `empty_window`, `enter`, `leave` and `holds`. The claims
+// and the spec members are how the ready-made ones are proved, and by default ask nothing of you.
 pub trait Condition {
   type Item
   type Failure
@@ -18,13 +18,13 @@ pub trait Condition {
   direction(self) -> Direction
     claim if @is_specified() { keeps_to(self, result) }
 
-  // Forgets any items that have entered. `find` calls it first, since anyone can call `enter`. The
-  // default does nothing, which is right for a condition that `find` is only given unused.
-  empty_window(edit self) {
+  // Forgets any items that have entered, also in a condition that this one wraps. `find` calls it
+  // first, since anyone can call `enter`. It has no default, as one that did nothing would let
+  // those items count in every stretch.
+  empty_window(edit self)
     claim means_the_same(self, old self)
     claim if (old self).is_specified() { @summarizes([]) }
     claim @has_counted(0, 0)
-  }
 
   // Adds an item at the window's end, or fails to refuse the whole list. Every item enters, in
   // order.

@@ -27,3 +27,6 @@ if report=$(stet run tmp/empty_window.stet 2>&1); then
   echo "a condition without empty_window gave $report"
   exit 1
 fi
+
+# It has to be refused for that member, and not for some other mistake.
+echo "$report" | grep 'unmet-trait.*`empty_window`'
