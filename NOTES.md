@@ -6,7 +6,7 @@
 - **Can amounts have fractions?** We say no: totals and spreads are of Ints. A running total of floats drifts as items leave, so its answers wouldn't match checking every stretch.
 
 ## Rules that must always hold
-1. I get the same answers as if I had checked every stretch: the longest, the shortest, the tightest, the reach from each start and the count. That's so even if I've used a ready-made condition before.
+1. I get the same answers as if I had checked every stretch: the longest, the shortest, the tightest, the reach from each start and the count. That's so even if I've used the condition before.
 2. When two stretches tie, I get the earlier one.
 3. Each of my items enters the window at most once and leaves it at most once, in order.
 4. A negative amount in a total is refused, wherever it is in my list, and no other amount is. The refusal names the first one, and its position.

@@ -29,8 +29,8 @@ A *shrinking* condition stays true as a stretch shrinks, and a *growing* one sta
 - `both(a, b)` and `either(a, b)` combine two conditions, and can be nested. They fail with `MixedDirections` if one is shrinking and the other growing.
 - `find` fails with `NegativeAmount { position, amount }` if a total is given a negative amount.
 - `condition.of(field)` applies a condition to your own items. `field` is a named function, and you have to import `Condition`.
-- For a condition of your own, implement `Condition` with `direction`, `enter`, `leave` and `holds`, as the demo's `FewHeavy` does. Nothing can check that your `direction` is true, and if it isn't, the answers are wrong.
-- `find` starts by calling `empty_window`, so a ready-made condition forgets any items that you've passed to its `enter`. In your own condition it does nothing unless you write it, so either do that or give `find` an unused one.
+- For a condition of your own, implement `Condition` with `direction`, `empty_window`, `enter`, `leave` and `holds`, as the demo's `FewHeavy` does. Nothing can check that your `direction` is true, and if it isn't, the answers are wrong.
+- `find` starts by calling `empty_window`, so a condition forgets any items that you've passed to its `enter`. If your own condition wraps another, pass that call on.
 
 ```stet
 import acme/stretches { Condition, Stretch }
@@ -90,7 +90,7 @@ These hold for every list and limit. A proof is about particular types, which pr
 
 ## Where the proofs stop
 - Other combinations, keys and fields use the same code, but aren't proved here. If you write a claim about your own call of `find`, Stet proves again, at your types, those of the package's claims that it rests on. test/importer.sh does that, with fields that may panic.
-- Nothing is proved about which stretches meet a condition of your own, or a combination that has one. `find` trusts its `direction`. It also trusts that its window is empty after `empty_window`, so if yours wraps a ready-made condition, pass that call on.
+- Nothing is proved about which stretches meet a condition of your own, or a combination that has one. `find` trusts its `direction`, and that its `empty_window` forgets every item.
 - Your own calls of `enter`, `leave` and `holds` can panic, as when an item leaves a window that it wasn't in.
 - `stet add` reports 20 unproved guards, since it judges each function for any caller and any state. They stay as run-time checks. The proofs above show that none can fail in the searches that they cover. In any other, a slip there would panic and not give a wrong answer.
 

@@ -13,6 +13,7 @@ data FewHeavy { allowed: Int, heavy: Int = 0 }
 
 FewHeavy is Condition {
   fn direction(self) -> Direction { :shrinking }
+  fn empty_window(edit self) { @heavy = 0 }
 
   fn enter(edit self, delivery: Delivery) {
     if is_heavy(delivery) { @heavy += 1 }

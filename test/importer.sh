@@ -30,6 +30,7 @@ data FewCostly { costly: Int = 0 }
 
 FewCostly is Condition {
   fn direction(self) -> Direction { :shrinking }
+  fn empty_window(edit self) { @costly = 0 }
   fn enter(edit self, price: F64) { if price > 99.5 { @costly += 1 } }
   fn leave(edit self, price: F64) { if price > 99.5 { @costly -= 1 } }
   fn holds(self) -> Bool { @costly <= 1 }

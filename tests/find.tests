@@ -10,6 +10,10 @@ data Scripted { direction: Direction, triggers: List<(Int, Int)>, start: Int = 0
 Scripted is Condition {
   fn direction(self) -> Direction { @direction }
 
+  fn empty_window(edit self) {
+    if @end > 0 { panic("the pass started again") }
+  }
+
   fn enter(edit self, item: Int) {
     if item != @end { panic("an item entered twice or out of order") }
     @end += 1
@@ -129,6 +133,7 @@ data Blank {}
 
 NoBlanks is Condition {
   fn direction(self) -> Direction { :shrinking }
+  fn empty_window(edit self) {}
 
   fn enter(edit self, item: Char) fails Blank {
     if item == ' ' { fail Blank {} }
