@@ -5,14 +5,15 @@ part of proved
 
 // Its items are the positions in the list. It holds for the windows in `verdicts`, which may be any
 // at all, so it stands for every condition.
-pub type Watcher { direction: Direction, verdicts: Set<(Int, Int)>, start: Int, end: Int }
+type Watcher { direction: Direction, verdicts: Verdicts, start: Int = 0, end: Int = 0 }
+pub type Verdicts = Set<(Int, Int)>
 
 Watcher is Condition {
   fn direction(self) -> Direction { @direction }
 
+  // If this forgot the items, a pass could start again and enter them twice.
   fn empty_window(edit self) {
-    @start = 0
-    @end = 0
+    if @start != 0 or @end != 0 { panic("the pass started again") }
   }
 
   fn enter(edit self, item: Int) {
@@ -33,24 +34,32 @@ Watcher is Condition {
   spec fn has_counted(self, entered: Int, left: Int) -> Bool { @end == entered and @start == left }
 }
 
-pub fn watch(size: Size, watcher: Watcher) {
+pub fn watch(size: Size, direction: Direction, verdicts: Verdicts) {
   claim never panics
 
-  _ = find(List.filled_by(size, at => at), watcher)
+  _ = find(List.filled_by(size, at => at), Watcher { direction, verdicts })
 }
 
-pub fn watch_nested(size: Size, condition: Combined<Watcher, Combined<Watcher, Watcher>>) {
+pub fn watch_nested(size: Size, direction: Direction, verdicts: [Verdicts; 3]) {
   claim never panics
 
-  _ = find(List.filled_by(size, at => at), condition)
+  positions = List.filled_by(size, at => at)
+  a = Watcher { direction, verdicts: verdicts[0] }
+  b = Watcher { direction, verdicts: verdicts[1] }
+  c = Watcher { direction, verdicts: verdicts[2] }
+  _ = find(positions, stretches.both(a, stretches.either(b, c)))
+  _ = find(positions, stretches.either(a, stretches.both(b, c)))
+  _ = find(positions, stretches.both(a, stretches.both(b, c)))
+  _ = find(positions, stretches.either(a, stretches.either(b, c)))
 }
 
 pub data Row { position: Int }
 
 fn position(row: Row) -> Int { row.position }
 
-pub fn watch_field(size: Size, watcher: Watcher) {
+pub fn watch_field(size: Size, direction: Direction, verdicts: Verdicts) {
   claim never panics
 
-  _ = find(List.filled_by(size, at => Row { position: at }), watcher.of(position))
+  rows = List.filled_by(size, at => Row { position: at })
+  _ = find(rows, Watcher { direction, verdicts }.of(position))
 }
