@@ -5,7 +5,12 @@ part of stretches
 // The items at `items[start..end]`. A stretch is never empty.
 pub data Stretch { start: Size, end: Size } where start < end
 
-pub fn Stretch.size(self) -> Int { @end - @start }
+// How many items it has.
+pub fn Stretch.size(self) -> Int {
+  claim result == range_list(@start, @end).size
+
+  @end - @start
+}
 
 Stretch is Shown {
   fn text(self) -> Text { "{@start}..{@end}" }
@@ -34,6 +39,8 @@ pub fn Stretches.item_count(self) -> Size { @turns.size }
 
 // Whether `items[start..end]` is a stretch that meets the condition.
 pub fn Stretches.qualifies(self, start: Int, end: Int) -> Bool {
+  claim if @is_valid() and result { 0 <= start < end <= @item_count() }
+
   0 <= start < @turns.size and @first_end(start) <= end <= @last_end(start)
 }
 
