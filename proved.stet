@@ -1,7 +1,8 @@
 // This file is only here for its proofs, and the package's users can't import it. Each function
 // calls `find` with a ready-made condition, and claims in plain terms which stretches qualify. Its
-// parts cover refusals, panics and the order of the calls.
+// parts cover directions, refusals, panics and the order of the calls.
 
+part proved/directions
 part proved/refusals
 part proved/panics
 part proved/order

@@ -6,6 +6,7 @@ part of stretches
 pub fn both<A: Condition, B: Condition of A.Item>(take first: A, take second: B) -> Combined<A, B>
     fails MixedDirections {
   claim fails == ((old first).direction() != (old second).direction())
+  claim if succeeds { result.direction() == (old first).direction() }
 
   combine(:both, first, second)
 }
@@ -14,6 +15,7 @@ pub fn both<A: Condition, B: Condition of A.Item>(take first: A, take second: B)
 pub fn either<A: Condition, B: Condition of A.Item>(take first: A, take second: B) -> Combined<A, B>
     fails MixedDirections {
   claim fails == ((old first).direction() != (old second).direction())
+  claim if succeeds { result.direction() == (old first).direction() }
 
   combine(:either, first, second)
 }
