@@ -1,6 +1,5 @@
 // A `NegativeAmount` names the first negative amount and its position, even if the total is inside
-// another condition or has been used before. A combined one is specified if it came from `both` or
-// `either`.
+// another condition or has been used before.
 
 part of proved
 
@@ -35,6 +34,41 @@ pub fn refusal_by_nested(amounts: [Int], condition: Nested) -> Stretches {
   }
 
   find(amounts, condition)
+}
+
+pub type DeepTotal = Combined<Required<Int>, Combined<Spread, Total>>
+
+pub fn refusal_by_deep(amounts: [Int], condition: DeepTotal) -> Stretches {
+  claim if condition.is_specified() { fails == amounts.any(amount => amount < 0) }
+  claim if condition.is_specified() and fails NegativeAmount(problem) {
+    names_the_first(problem, amounts)
+  }
+
+  find(amounts, condition)
+}
+
+// Those claims ask that a combined condition is specified. These show that real ones are.
+pub fn build_pair(kinds: Distinct<Int>, total: Total) -> Combined<Distinct<Int>, Total> {
+  claim if succeeds { result.is_specified() }
+
+  stretches.both(kinds, total)
+}
+
+pub fn build_nested(
+  total: Total,
+  kinds: Distinct<Int>,
+  spread: Spread,
+  no_repeats: AllDistinct<Int>,
+) -> Nested {
+  claim if succeeds { result.is_specified() }
+
+  stretches.both(stretches.either(total, kinds), stretches.both(spread, no_repeats))
+}
+
+pub fn build_deep(required: Required<Int>, spread: Spread, total: Total) -> DeepTotal {
+  claim if succeeds { result.is_specified() }
+
+  stretches.either(required, stretches.both(spread, total))
 }
 
 pub fn refusal_by_field(deliveries: [Delivery], limit: Int) -> Stretches {
