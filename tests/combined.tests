@@ -99,3 +99,30 @@ test "nothing overflows inside a combination of fields" {
     })
   }
 }
+
+type Amount = Int where it >= 0
+
+test "nor inside a combination of every kind, whatever the amounts and limits" (
+  pool: [Amount; 4],
+  picks: Short<u8>,
+  total: Int,
+  gap: Int,
+  kinds: Digit,
+) {
+  // They come from a small pool, so that large ones repeat.
+  amounts = picks.map(pick => Int(pool[pick % 4]))
+
+  few = either(distinct_at_most<Int>(kinds), all_distinct<Int>())
+  small = either(total_at_most(total), spread_at_most(gap))
+  expect_same_answers(amounts, both(few, small), :shrinking, part => {
+    (Set.of(part).size <= kinds or Set.of(part).size == part.size)
+      and (part.sum(i128) <= total or part.all(a => part.all(b => a - b <= gap)))
+  })
+
+  many = either(distinct_at_least<Int>(kinds), contains_all<Int>([pool[0]]))
+  large = either(total_at_least(total), spread_at_least(gap))
+  expect_same_answers(amounts, both(many, large), :growing, part => {
+    (Set.of(part).size >= kinds or part.has(pool[0]))
+      and (part.sum(i128) >= total or has_gap(part, gap))
+  })
+}

@@ -30,6 +30,12 @@ test "an item that entered earlier isn't counted" {
   expect find([1, -1], condition) fails NegativeAmount { position: 1, amount: -1 }
 }
 
+test "nor is one that half of a pair took, and the other half refused" {
+  var condition = both(stretches.spread_at_most(1), stretches.total_at_most(9))
+  expect condition.enter(-5) fails NegativeAmount { position: 0, amount: -5 }
+  expect "{find([1, 1, 1, 1], condition).tightest()}" == "[0..4]"
+}
+
 test "a used condition gets a new one's answers" (
   earlier_digits: Short<Digit>,
   gone: Digit,
