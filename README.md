@@ -75,14 +75,15 @@ These hold for every list and limit. A proof is about particular types, which pr
 - With each ready-made condition, the stretches that qualify are exactly those that checking every stretch would find. A condition that you've already called `enter` on starts from an empty window.
 - So they are with `both` and `either`. That's proved for a total and a number of distinct keys in all four pairings, and for one nested condition in each direction.
 - So they are with `.of(field)`. That's proved for `total_at_most` of a field, and for the condition in the second example above.
-- The longest, the shortest, the tightest, each reach and the count are right for the stretches that qualify, and ties go to the earliest.
+- The longest, the shortest, the tightest, each reach and the count are right for the stretches that qualify, and ties go to the earliest. Nothing qualifies that's empty or outside the list.
+- Each ready-made condition starts with the direction in the table above, and a pair has that of its parts.
 
 **Refusals:**
 - A total refuses a list exactly when it has a negative amount, and so does each of the conditions above that has a total in it.
-- A `NegativeAmount` names the first negative amount and its position. That's proved for a total by itself, of a field, second in a pair and first in a nested condition.
+- A `NegativeAmount` names the first negative amount and its position. That's proved for a total by itself, of a field, second in a pair, and first or last in a nested condition.
 - `both` and `either` refuse a pair exactly when its directions differ.
 
-**One pass:** each item enters at most once and leaves at most once, in order, and `holds` is never asked of an empty window. That's proved whatever a condition answers, when it's given straight to `find`, through `.of`, or through two levels of `both` and `either`.
+**One pass:** each item enters at most once and leaves at most once, in order, and `holds` is never asked of an empty window. The pass never starts again. That's proved whatever a condition answers, if it refuses no item, when it's given straight to `find`, through `.of`, or through two levels of `both` and `either`.
 
 **No panics,** unless memory runs out:
 - `find` ends, and nothing in it overflows or panics, with each ready-made condition by itself, with a total of a field and with a pair of totals.
@@ -91,11 +92,12 @@ These hold for every list and limit. A proof is about particular types, which pr
 ## Where the proofs stop
 - Other combinations, keys and fields use the same code, but aren't proved here. If you write a claim about your own call of `find`, Stet proves again, at your types, those of the package's claims that it rests on. test/importer.sh does that, with fields that may panic.
 - Nothing is proved about which stretches meet a condition of your own, or a combination that has one. `find` trusts its `direction`, and that its `empty_window` forgets every item.
-- Your own calls of `enter`, `leave` and `holds` can panic, as when an item leaves a window that it wasn't in.
+- Your own calls of `enter`, `leave` and `holds` aren't checked. If an item leaves that isn't the window's first, or you carry on after `enter` has failed, they may panic or give wrong verdicts until `empty_window`.
+- A `NegativeAmount`'s position counts the amounts that its total was given. If your own condition passes a total only some of the items, that isn't the position in your list. Pass it 0 for the others.
 - `stet add` reports 20 unproved guards, since it judges each function for any caller and any state. They stay as run-time checks. The proofs above show that none can fail in the searches that they cover. In any other, a slip there would panic and not give a wrong answer.
 
 ## What's only tested
 - The answers for conditions of your own, and for other combinations and fields. They're compared with checking every stretch (tests/model.tests), as are those of every possible condition on up to five items.
 - That nothing overflows or panics in other combinations and fields, including at the ends of Int's range.
 - That the time is linear. test/large.stet runs ten million items through each kind of condition, including fields, Text keys, and rising, falling and equal values.
-- That `reach` panics at a start that has no item (test/reach.sh), and that the examples above run in an importing project (test/readme.sh).
+- That `reach` panics at a start that has no item (test/reach.sh), that a condition without `empty_window` doesn't compile (test/empty_window.sh), and that the examples above run in an importing project (test/readme.sh).
