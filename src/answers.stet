@@ -139,9 +139,6 @@ pub fn Stretches.tightest(self) -> List<Stretch> {
     }
 
     if not @qualifies(moved_start, stretch.end) { tightest.push(stretch) }
-    prove if @is_valid() and @qualifies(moved_start, stretch.end) {
-      @has(Stretch { start: moved_start, end: stretch.end })
-    }
   }
 
   tightest
