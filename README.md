@@ -27,7 +27,7 @@ A *shrinking* condition stays true as a stretch shrinks, and a *growing* one sta
 | Required counts | Keys | | `contains_all(keys)`, `counts_at_least(map)` |
 
 - `both(a, b)` and `either(a, b)` combine two conditions, and can be nested. They fail with `MixedDirections` if one is shrinking and the other growing.
-- `find` fails with `NegativeAmount { position, amount }` if a total is given a negative amount.
+- `find` fails with `NegativeAmount { position, amount }` if a total is given a negative amount. It names the first one, and its position in your list. The exception is a total that your own condition gives only some items, which counts only those. To avoid that, give it 0 for the others.
 - `condition.of(field)` applies a condition to your own items. `field` is a named function, and you have to import `Condition`.
 - For a condition of your own, implement `Condition` with `direction`, `empty_window`, `enter`, `leave` and `holds`, as the demo's `FewHeavy` does. Nothing can check that your `direction` is true, and if it isn't, the answers are wrong.
 - `find` starts by calling `empty_window`, so a condition forgets any items that you've passed to its `enter`. If your own condition wraps another, pass that call on.
@@ -93,7 +93,7 @@ These hold for every list and limit. A proof is about particular types, which pr
 - Other combinations, keys and fields use the same code, but aren't proved here. If you write a claim about your own call of `find`, Stet proves again, at your types, those of the package's claims that it rests on. test/importer.sh does that, with fields that may panic.
 - Nothing is proved about which stretches meet a condition of your own, or a combination that has one. `find` trusts its `direction`, and that its `empty_window` forgets every item.
 - Your own calls of `enter`, `leave` and `holds` aren't checked. If an item leaves that isn't the window's first, or you carry on after `enter` has failed, they may panic or give wrong verdicts until `empty_window`.
-- A `NegativeAmount`'s position counts the amounts that its total was given. If your own condition passes a total only some of the items, that isn't the position in your list. Pass it 0 for the others.
+- A total works out a `NegativeAmount`'s position by counting the amounts that it's given after `empty_window`. So it trusts a condition of your own to give it one for each item.
 - `stet add` reports 20 unproved guards, since it judges each function for any caller and any state. They stay as run-time checks. The proofs above show that none can fail in the searches that they cover. In any other, a slip there would panic and not give a wrong answer.
 
 ## What's only tested

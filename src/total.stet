@@ -12,7 +12,8 @@ pub fn total_at_least(limit: Int) -> Total { Total { limit: :at_least(limit) } }
 pub type Total { limit: Limit, total: i128 = 0, entered: Int = 0 }
 
 // The first negative amount in the list. With one, a total could fall as a stretch grows, and a
-// single pass would miss stretches. Its position is the number of amounts that entered before it.
+// single pass would miss stretches. Its position is that in the list, except that a total which
+// your own condition gives only some items counts only those.
 pub data NegativeAmount { position: Int, amount: Int }
 
 NegativeAmount is Shown {

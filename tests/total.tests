@@ -1,4 +1,5 @@
-import stretches { NegativeAmount, Stretch, find, total_at_least, total_at_most }
+import stretches { Condition, Direction, NegativeAmount, Stretch, Total }
+import stretches { find, total_at_least, total_at_most }
 import ./model { Short, every_list, expect_same_answers }
 
 fn check_totals(amounts: [Int], limit: Int) {
@@ -33,6 +34,34 @@ test "the first negative amount is refused, even if the answer is settled before
   condition = each(total_at_most(0), total_at_most(99), total_at_least(0), total_at_least(99))
   expect find([-1], condition) fails NegativeAmount { position: 0, amount: -1 }
   expect find([5, 0, 9, -2, -3], condition) fails NegativeAmount { position: 3, amount: -2 }
+}
+
+// A user's own condition, which gives its total every amount but one.
+data Skipping { skipped: Int, budget: Total }
+
+Skipping is Condition {
+  fn direction(self) -> Direction { @budget.direction() }
+  fn empty_window(edit self) { @budget.empty_window() }
+
+  fn enter(edit self, amount: Int) fails NegativeAmount {
+    if amount != @skipped { @budget.enter(amount) }
+  }
+
+  fn leave(edit self, amount: Int) {
+    if amount != @skipped { @budget.leave(amount) }
+  }
+
+  fn holds(self) -> Bool { @budget.holds() }
+}
+
+test "a total that my own condition gives every item names the position in my list" {
+  condition = Skipping { skipped: 9, budget: total_at_most(3) }
+  expect find([2, 3, 2, -1], condition) fails NegativeAmount { position: 3, amount: -1 }
+}
+
+test "one that it gives only some items counts only those" {
+  condition = Skipping { skipped: 2, budget: total_at_most(3) }
+  expect find([2, 3, 2, -1], condition) fails NegativeAmount { position: 1, amount: -1 }
 }
 
 expect "{NegativeAmount { position: 3, amount: -2 }}"
