@@ -4,6 +4,7 @@ pub module
 
 part src/condition
 part src/answers
+part src/measures
 part src/limit
 part src/total
 part src/spread
