@@ -5,6 +5,7 @@ pub module
 part src/condition
 part src/answers
 part src/measures
+part src/best
 part src/limit
 part src/total
 part src/spread

@@ -1,7 +1,7 @@
 // Tests of the pass itself, with conditions of a user's own.
 
 import stretches { Condition, Direction, Stretch, both, either }
-import ./model { every_list, expect_same_answers }
+import ./model { Short, every_list, every_passing, expect_same_answers, expect_same_rankings }
 
 // Stands for any condition at all. Its items are the positions in the list, and the verdict turns
 // when the window covers one of the ranges in `triggers`. It also checks how `find` treats it.
@@ -65,6 +65,32 @@ test "so does any condition on more" (direction: Direction, size: Small, spans: 
     direction,
     part => script.passes(part),
   )
+}
+
+fn Scripted.expect_plain_rankings(self, steps: [Int]) {
+  positions = List.filled_by(steps.size, at => at)
+  passing = every_passing(positions, part => @passes(part))
+  expect_same_rankings(stretches.find(positions, self), passing, steps)
+}
+
+test "every possible condition on four items gets the plain rankings, with any ties" {
+  direction = each(Direction.all)
+  triggers = [(0, each(1..=5)), (1, each(2..=5)), (2, each(3..=5)), (3, each(4..=5))].list()
+  for steps in every_list([0, 1, 2], 4) {
+    Scripted { direction, triggers }.expect_plain_rankings(steps)
+  }
+}
+
+test "so does any condition on more, with any times and costs" (
+  direction: Direction,
+  widths: [Small; 24],
+  drawn: Short<Small>,
+) {
+  // Narrow triggers everywhere, and small steps, make many stretches overlap and tie.
+  triggers = List.filled_by(widths.size, at => (at, at + 1 + widths[at] % 8))
+  script = Scripted { direction, triggers }
+  script.expect_plain_rankings(drawn.map(Int))
+  script.expect_plain_rankings(drawn.map(step => step % 2))
 }
 
 test "both and either pass each item to each condition once, in order" (

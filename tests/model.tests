@@ -1,6 +1,6 @@
 // The slow, plain version: it checks every stretch, and shares no code with the package.
 
-import stretches { Condition, Direction, Stretch }
+import stretches { Condition, Direction, Ranking, Stretch, Stretches }
 
 // The checks below take about n^4 steps, so a generated list has to be short.
 pub type Short<T> = List<T> where it.size <= 24
@@ -45,6 +45,25 @@ pub fn expect_same_answers<C: Condition>(
     expect found.reach(start)
       == if direction == :growing { from_here.first() } else { from_here.last() }
   }
+
+  // These steps are uneven, and have zeros to make ties.
+  steps = List.filled_by(items.size, at => at * at % 7 / 2)
+  expect_same_rankings(found, passing, steps) catch e { panic("a good measure was refused: {e}") }
+}
+
+// The same for each measure. A step is both an item's cost and the time since the item before it.
+pub fn expect_same_rankings(found: Stretches, passing: [Stretch], steps: [Int]) {
+  times = List.filled_by(steps.size, at => steps[..at + 1].sum() - 3)
+  expect_same_best(found.by_items(), passing, it => it.end - it.start)
+  expect_same_best(found.by_time(times), passing, it => times[it.end - 1] - times[it.start])
+  expect_same_best(found.by_cost(steps), passing, it => steps[it.start..it.end].sum())
+}
+
+pub fn expect_same_best(ranking: Ranking, passing: [Stretch], length: fn(Stretch) -> i128) {
+  longest_first = passing.sorted_by(it => (-length(it), it.start, it.start - it.end))
+  shortest_first = passing.sorted_by(it => (length(it), it.start, it.end - it.start))
+  expect ranking.longest() == longest_first.first()
+  expect ranking.shortest() == shortest_first.first()
 }
 
 fn is_tightest(stretch: Stretch, passing: [Stretch], direction: Direction) -> Bool {
