@@ -6,6 +6,7 @@ part src/condition
 part src/answers
 part src/measures
 part src/best
+part src/few
 part src/limit
 part src/total
 part src/spread

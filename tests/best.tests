@@ -1,4 +1,4 @@
-import stretches { Stretch, Stretches, contains_all, distinct_at_most, find }
+import stretches { Ranking, Stretch, Stretches, contains_all, distinct_at_most, find }
 import ./model { Short, every_passing, expect_same_best }
 
 fn with_few_keys(keys: Str, limit: Int) -> Stretches {
@@ -82,4 +82,42 @@ test "there's no best if no stretch qualifies" {
   )
 
   expect by_time.longest() is none and by_time.shortest() is none
+  expect by_time.longest_few(5).is_empty() and by_time.shortest_few(5).is_empty()
+}
+
+fn describe(ranking: Ranking, few: [Stretch]) -> Text {
+  few.map(stretch => "{stretch} ({ranking.length(stretch)})").join(", ")
+}
+
+fn longest_few(ranking: Ranking, up_to: Int) -> Text {
+  describe(ranking, ranking.longest_few(up_to))
+}
+
+fn shortest_few(ranking: Ranking, up_to: Int) -> Text {
+  describe(ranking, ranking.shortest_few(up_to))
+}
+
+test "the best few share no item, so there may be fewer than I ask for" {
+  faults = with_few_keys("jam leak jam leak heat belt heat", 2)
+  expect longest_few(faults.by_time([0, 1, 2, 3, 10, 50, 90]), 5) == "4..7 (80), 0..4 (3)"
+
+  runs = with_all_keys("frame wheel bolt bolt frame wheel", ["frame", "wheel"])
+  expect shortest_few(runs.by_items(), 3) == "0..2 (2), 4..6 (2)"
+  expect shortest_few(runs.by_cost([90, 5, 1, 1, 8, 70]), 3) == "1..5 (15)"
+}
+
+test "ties among the best few go as they do for the best" {
+  by_time = with_few_keys("a a a b b", 1).by_time([-5, 0, 0, 7, 12])
+  expect longest_few(by_time, 2) == "0..3 (5), 3..5 (5)"
+  expect shortest_few(by_time, 3) == "0..1 (0), 1..2 (0), 2..3 (0)"
+}
+
+test "one of the best few may be part of a stretch that overlaps a chosen one" {
+  found = find([4, 4, 1, 1, 1, 4, 9, 2], stretches.total_at_most(8))
+  expect longest_few(found.by_items(), 10) == "1..5 (4), 0..1 (1), 5..6 (1), 7..8 (1)"
+
+  by_time = found.by_time([0, 10, 11, 12, 13, 40, 41, 42])
+  expect longest_few(by_time, each(10, Int.max_value())) == "2..6 (29), 0..2 (10), 7..8 (0)"
+  expect longest_few(by_time, 2) == "2..6 (29), 0..2 (10)"
+  expect by_time.longest_few(each(0, -1, Int.min_value())).is_empty()
 }

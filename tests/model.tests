@@ -64,6 +64,23 @@ pub fn expect_same_best(ranking: Ranking, passing: [Stretch], length: fn(Stretch
   shortest_first = passing.sorted_by(it => (length(it), it.start, it.end - it.start))
   expect ranking.longest() == longest_first.first()
   expect ranking.shortest() == shortest_first.first()
+
+  longest_apart = keep_apart(longest_first)
+  shortest_apart = keep_apart(shortest_first)
+  for up_to in [0, 1, 2, 99] {
+    expect ranking.longest_few(up_to) == longest_apart.first_items(up_to)
+    expect ranking.shortest_few(up_to) == shortest_apart.first_items(up_to)
+  }
+}
+
+// Goes through the stretches in order, and keeps each that shares no item with one that's kept.
+fn keep_apart(best_first: [Stretch]) -> List<Stretch> {
+  var kept = List<Stretch>()
+  for stretch in best_first {
+    if kept.all(it => it.end <= stretch.start or stretch.end <= it.start) { kept.push(stretch) }
+  }
+
+  kept
 }
 
 fn is_tightest(stretch: Stretch, passing: [Stretch], direction: Direction) -> Bool {
