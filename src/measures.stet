@@ -118,6 +118,9 @@ pub fn Ranking.length(self, stretch: Stretch) -> i128 {
   }
 }
 
+// This holds if the stretches came from `find`.
+pub spec fn Ranking.is_valid(self) -> Bool { @found.is_valid() }
+
 // Whether the stretch qualifies.
 pub spec fn Ranking.has(self, stretch: Stretch) -> Bool { @found.has(stretch) }
 
