@@ -16,6 +16,7 @@ part src/field
 part src/combined
 part src/proofs/find
 part src/proofs/answers
+part src/proofs/few
 part src/proofs/spread
 part src/proofs/keys
 part src/proofs/field
