@@ -1,15 +1,16 @@
 // This file is only here for its proofs, and the package's users can't import it. Each function
 // calls `find` with a ready-made condition, and claims in plain terms which stretches qualify. Its
-// parts cover directions, refusals, panics and the order of the calls.
+// parts cover directions, refusals, panics, the order of the calls and rankings.
 
 part proved/directions
 part proved/refusals
 part proved/panics
 part proved/order
+part proved/rankings
 
 import ./stretches {
-  AllDistinct, Combined, Condition, Direction, Distinct, NegativeAmount, OfField, Required, Spread,
-  Stretches, Total,
+  AllDistinct, Combined, Condition, Direction, Distinct, NegativeAmount, OfField, Ranking, Required,
+  Spread, Stretch, Stretches, Total,
 }
 import ./stretches { distinct_count, find, values_of }
 

@@ -52,3 +52,39 @@ fn ask_everything(found: Stretches, start: Int, end: Int) {
   _ = found.qualifies(start, end)
   if 0 <= start < found.item_count() { _ = found.reach(start) }
 }
+
+pub type Measure = items | time(List<Int>) | cost(List<Int>)
+
+pub fn search_and_rank(
+  values: [Int],
+  condition: Spread,
+  measure: Measure,
+  up_to: Int,
+  stretch: Stretch,
+) {
+  rank(find(values, condition), measure, up_to, stretch)
+}
+
+fn rank(found: Stretches, measure: Measure, up_to: Int, stretch: Stretch) {
+  proved require found.is_valid()
+  claim never panics
+  claim terminates
+
+  ranking = match measure {
+    :items => found.by_items()
+    :time(times) => found.by_time(times)
+    :cost(costs) => found.by_cost(costs)
+  }
+
+  ask_for_the_best(ranking, up_to)
+  if stretch.end <= found.item_count() { _ = ranking.length(stretch) }
+}
+
+fn ask_for_the_best(ranking: Ranking, up_to: Int) {
+  proved require ranking.is_valid()
+  claim never panics
+  claim terminates
+
+  _ = (ranking.longest(), ranking.shortest())
+  _ = (ranking.longest_few(up_to), ranking.shortest_few(up_to))
+}

@@ -59,9 +59,19 @@ fn fit_one_line(words: [Str]) -> Bool {
   find(words, stretches.total_at_most(80).of(word_size)).qualifies(0, words.size)
 }
 
+// They reach through a ranking too.
+fn longest_loads(kilos: [Int]) -> List<stretches.Stretch> {
+  claim if succeeds {
+    every load in result { load.end <= kilos.size and kilos[load.start..load.end].sum() <= 80 }
+  }
+
+  find(kilos, stretches.total_at_most(80)).by_items().longest_few(3)
+}
+
 fn main() {
   orders = [Order { town: "Ely", price: 9.5, boxes: [1, 2] }]
   Console.print("{searched_orders(orders)} {searched_words(["a"])} {fit_one_line(["a"])}")
+  Console.print("{longest_loads([1])}")
 }
 END
 stet prove --thorough
