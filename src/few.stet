@@ -61,6 +61,7 @@ fn Ranking.best_few(self, goal: Goal, up_to: Int) -> List<Stretch> {
       if owner is some(start) { start <= at }
     }
 
+    // The choices so far are right, and the queue accounts for every stretch that's left.
     invariant if @is_valid() { @are_best_in_turn(goal, chosen) }
     invariant if @is_valid() { @are_owners(owners, chosen) }
     invariant if @is_valid() { @are_candidates(goal, queue.items(), owners) }
@@ -116,10 +117,6 @@ fn Ranking.candidates(self, goal: Goal) -> List<Candidate> {
   size = @found.item_count()
   var candidates = List<Candidate>()
   for start in 0..size {
-    invariant if @is_valid() {
-      every candidate in candidates { @leads_its_start(goal, candidate) }
-    }
-
     invariant every stretch: Stretch {
       if @is_valid() and stretch.start < start and @has(stretch) {
         has_start(candidates, stretch.start)

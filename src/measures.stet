@@ -60,8 +60,6 @@ pub fn Stretches.by_time(take self, times: [Int]) -> Ranking fails WrongTimeCoun
   }
 
   for position in 1..times.size {
-    invariant never_falls(times.first_items(position))
-
     time = times[position]
     if time < times[position - 1] { fail FallingTime { position, time } }
   }

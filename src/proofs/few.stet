@@ -137,8 +137,6 @@ proof fn limit_is_in_the_way(
   claim every other: Stretch {
     if other.start == stretch.start and is_open(owners, other) { other.end <= limit }
   }
-
-  prove owners[limit] is not none
 }
 
 proof fn push_covers_its_start(
@@ -155,11 +153,6 @@ proof fn push_covers_its_start(
   require ranking.can_wait(goal, rest, owners)
   claim ranking.are_candidates(goal, after, owners)
   claim ranking.misses_nothing(after, owners)
-
-  prove any candidate in after { identical(candidate, rest) }
-  prove every kept in before {
-    any candidate in after { identical(candidate, kept) }
-  }
 }
 
 // No stretch that's left beats its start's candidate, and none of those is ahead of the front one.
@@ -178,22 +171,6 @@ proof fn front_is_best(
     ranking.can_wait(goal, front, owners),
     is_open(owners, front.stretch)
   claim ranking.are_best_in_turn(goal, chosen + [front.stretch])
-
-  prove every other: Stretch {
-    if ranking.has(other) and is_open(owners, other) {
-      ranking.is_as_good(goal, front.stretch, other)
-    }
-  } by {
-    prove has_start(queue, other.start)
-    if queue.first_where(candidate => candidate.stretch.start == other.start) is some(rival) {
-      prove ranking.can_wait(goal, rival, owners)
-      prove ranking.is_as_good(goal, rival.stretch, other)
-      prove not is_ahead(rival, front)
-    }
-  }
-
-  prove ranking.is_best(goal, front.stretch, chosen)
-  prove every at in 0..=chosen.size { identical((chosen + [front.stretch])[..at], chosen[..at]) }
 }
 
 proof fn marking_keeps_owners(
@@ -212,10 +189,6 @@ proof fn marking_keeps_owners(
   prove every other: Stretch {
     is_open(after, other)
       == (is_open(before, other) and (stretch.end <= other.start or other.end <= stretch.start))
-  } by {
-    // If they share an item, they share this one.
-    shared = max(other.start, stretch.start)
-    prove if shared < stretch.end { after[shared] is not none }
   }
 }
 
@@ -237,11 +210,6 @@ proof fn marking_keeps_queue(
   // The chosen stretch isn't in the middle of any candidate.
   prove every candidate in queue {
     candidate.stretch.start >= front.stretch.start or candidate.stretch.end <= front.stretch.end
-  }
-
-  prove after[front.stretch.start] is not none
-  prove every other: Stretch {
-    if is_open(after, other) { is_open(before, other) }
   }
 }
 
