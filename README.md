@@ -1,5 +1,5 @@
 # stretches
-A Stet package that finds the consecutive stretches of a list that meet a condition: the longest, the shortest, all the tightest, the reach from each start and how many there are. It makes one pass, in which each item enters and leaves a window at most once.
+A Stet package that finds the consecutive stretches of a list that meet a condition: the longest, the shortest, all the tightest, the reach from each start and how many there are. It makes one pass, in which each item enters and leaves a window at most once. You can then rank the stretches by items, time or cost, and get the best few that don't overlap.
 
 Add it with `stet add DIR acme/stretches`, where DIR is this folder and `acme` is any scope you like.
 
@@ -68,6 +68,58 @@ test "the shortest run with every part and at least 100 kg" {
 
 The last two and `reach` take constant time, and the rest take linear time. A `Stretches` holds 8 bytes for each item. On ten million random Ints below 1,000, `find` took 0.1 to 0.5 seconds, depending on the condition.
 
+## Ranking by time or cost
+Give a search a measure, and you get a `Ranking`. One search can have any number of them, whatever its condition, and they never change which stretches qualify.
+
+```stet
+import acme/stretches { Condition, Stretch }
+
+data Fault { kind: Text, minute: Int, cost: Int }
+
+fn kind(fault: Fault) -> Text { fault.kind }
+
+test "the longest periods with at most two distinct faults" {
+  faults = [
+    Fault { kind: "jam", minute: 0, cost: 5 },
+    Fault { kind: "leak", minute: 1, cost: 20 },
+    Fault { kind: "jam", minute: 2, cost: 5 },
+    Fault { kind: "leak", minute: 3, cost: 70 },
+    Fault { kind: "heat", minute: 10, cost: 40 },
+    Fault { kind: "belt", minute: 50, cost: 15 },
+    Fault { kind: "heat", minute: 90, cost: 0 },
+  ]
+
+  found = stretches.find(faults, stretches.distinct_at_most<Text>(2).of(kind))
+  expect found.by_items().longest() == Stretch { start: 0, end: 4 }  // That's a quick burst.
+
+  by_time = found.by_time(faults.map(fault => fault.minute))
+  periods = by_time.longest_few(5)
+  expect "{periods}" == "[4..7, 0..4]"  // No fault is left for a third.
+  expect periods.map(period => by_time.length(period)) == [80, 3]
+
+  by_cost = found.by_cost(faults.map(fault => fault.cost))
+  expect by_cost.longest() == Stretch { start: 3, end: 5 }
+}
+```
+
+| Measure | A stretch's length | Fails with |
+|-|-|-|
+| `by_items()` | How many items it has. | |
+| `by_time(times)` | Its last item's time minus its first's. Times may be negative or equal, but never fall. | `WrongTimeCount { times, items }`, `FallingTime { position, time }` |
+| `by_cost(costs)` | The total of its items' costs, which are 0 or more. | `WrongCostCount { costs, items }`, `NegativeCost { position, cost }` |
+
+Give one Int for each item that was searched. A refusal names the first bad time or cost, and comes even if no stretch qualifies.
+
+| Call on a `Ranking` | Returns |
+|-|-|
+| `longest()`, `shortest()` | The best of all the stretches that qualify, tightest or not, or none if none does. |
+| `longest_few(n)`, `shortest_few(n)` | Up to `n` stretches, in the order chosen, and an empty list if `n` is 0 or less. Each is the best that qualifies and shares no item with those before it. It may touch one, or be part of a larger stretch that overlaps one. |
+| `length(stretch)` | The exact length of any stretch of the list, as an i128. It panics if the stretch runs past the list. |
+
+Of equal lengths, the earlier start wins. With the same start too, the longest is the one with more items, and the shortest the one with fewer.
+
+`length` takes constant time, the best few take n log n for a list of n, and the rest take linear time. On a million random items, the best took under 10 ms, and up to a million of the best took at most 1.6 seconds. A `Ranking` holds 8 bytes for each item, or 16 by time and 24 by cost.
+
 ## What's proved
 These hold for every list and limit. A proof is about particular types, which proved.stet and proved/ choose: keys are Ints or Texts, and a field is one that a record stores.
 
@@ -78,26 +130,34 @@ These hold for every list and limit. A proof is about particular types, which pr
 - The longest, the shortest, the tightest, each reach and the count are right for the stretches that qualify, and ties go to the earliest. Nothing qualifies that's empty or outside the list.
 - Each ready-made condition starts with the direction in the table above, and a pair has that of its parts.
 
+**Rankings,** for any result of `find`, whatever its condition:
+- A measure leaves the same stretches qualifying, and every stretch's length is exactly as the table above says.
+- By each measure, the best and the best few are what checking every stretch that qualifies would give, ties included. You get fewer than you asked for only when no stretch is left.
+- Each of the best few qualifies, and no two share an item.
+
 **Refusals:**
 - A total refuses a list exactly when it has a negative amount, and so does each of the conditions above that has a total in it.
 - A `NegativeAmount` names the first negative amount and its position. That's proved for a total by itself, of a field, second in a pair, and first or last in a nested condition.
 - `both` and `either` refuse a pair exactly when its directions differ.
+- Times or costs are refused exactly when their count is wrong, a time falls or a cost is negative. The refusal names both counts, or else the first bad value and its position.
 
 **One pass:** each item enters at most once and leaves at most once, in order, and `holds` is never asked of an empty window. The pass never starts again. That's proved whatever a condition answers, if it refuses no item, when it's given straight to `find`, through `.of`, or through two levels of `both` and `either`.
 
 **No panics,** unless memory runs out:
 - `find` ends, and nothing in it overflows or panics, with each ready-made condition by itself, with a total of a field and with a pair of totals.
 - The same goes for every question about its result, except `reach` at a start that has no item.
+- It also goes for ranking that result by any times or costs, except `length` of a stretch that runs past the list.
 
 ## Where the proofs stop
 - Other combinations, keys and fields use the same code, but aren't proved here. If you write a claim about your own call of `find`, Stet proves again, at your types, those of the package's claims that it rests on. test/importer.sh does that, with fields that may panic.
 - Nothing is proved about which stretches meet a condition of your own, or a combination that has one. `find` trusts its `direction`, and that its `empty_window` forgets every item.
 - Your own calls of `enter`, `leave` and `holds` aren't checked. If an item leaves that isn't the window's first, or you carry on after `enter` has failed, they may panic or give wrong verdicts until `empty_window`.
 - A total works out a `NegativeAmount`'s position by counting the amounts that it's given after `empty_window`. So it trusts a condition of your own to give it one for each item.
-- `stet add` reports 20 unproved guards, since it judges each function for any caller and any state. They stay as run-time checks. The proofs above show that none can fail in the searches that they cover. In any other, a slip there would panic and not give a wrong answer.
+- `stet add` reports 32 unproved guards and a loop that may not end, since it judges each function for any caller and any state. The loop is in the best few, which are proved to end. The guards stay as run-time checks. The proofs above show that none can fail in the searches that they cover. In any other, a slip there would panic and not give a wrong answer.
 
 ## What's only tested
 - The answers for conditions of your own, and for other combinations and fields. They're compared with checking every stretch (tests/model.tests), as are those of every possible condition on up to five items.
 - That nothing overflows or panics in other combinations and fields, including at the ends of Int's range.
 - That the time is linear. test/large.stet runs ten million items through each kind of condition, including fields, Text keys, and rising, falling and equal values.
-- That `reach` panics at a start that has no item (test/reach.sh), that a condition without `empty_window` doesn't compile (test/empty_window.sh), and that the examples above run in an importing project (test/readme.sh).
+- How long ranking takes. test/large_rankings.stet asks for the best and the best million of a million items, by each measure and in both directions, and allows 10 seconds for each.
+- That `reach` panics at a start that has no item (test/reach.sh), that `length` does past the list (test/length.sh), that a condition without `empty_window` doesn't compile (test/empty_window.sh), and that the examples above run in an importing project (test/readme.sh).
