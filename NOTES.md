@@ -1,18 +1,21 @@
 # Notes
 
 ## Open questions
-- **What position should a refusal name, if a user's own condition gives a total several amounts for one item, or empties it partway through a search?** Rule 4 asks for the position in the list, but a total only sees amounts, and can't tell this from being given only some items. So here too it counts the amounts that it was given since it was emptied. The alternative is for every condition's `enter` to take a position, which would break users' code.
+- **May the first stretch ignore a negative amount that comes after it?** The ticket wants no searching once the answer is settled, but rule 4 refuses a negative amount wherever it is, and a later one can change the answer: with 5, 9, -9 and a total of at most 8, all three fit. So we keep rule 4, and a condition that can refuse an item still reads the whole list. The alternative is a second call, for lists that I vouch for.
 
 ## Rules that must always hold
 1. I get the same answers as if I had checked every stretch: the longest, the shortest, the tightest, the reach from each start and the count. That's so even if I've used the condition before.
 2. When two stretches tie, I get the earlier one. If they start together too, the longest is the one with more items, and the shortest the one with fewer.
 3. Each of my items enters the window at most once and leaves it at most once, in order.
-4. A negative amount in a total is refused, wherever it is in my list, and no other amount is. The refusal names the first one, and its position in my list. The only exception is a total that my own condition gives only some items, which counts only those.
+4. A negative amount in a total is refused, wherever it is in my list, and no other amount is. The refusal names the first one, and its position in my list. The only exception is a total that my own condition doesn't give one amount for each item, or empties during a search. It counts the amounts that it was given since it was emptied.
 5. A mix of shrinking and growing conditions is refused, and no other combination is.
 6. However large my numbers are, no total, spread or count overflows.
 7. By any measure (items, time or cost), the best and the best few are what I'd get by checking every stretch, ties included.
 8. Each of the best few qualifies, and no two share an item.
 9. However large my times or costs are, no length overflows.
+10. When I ask for just the first stretch, I get the first of the tightest that I'd find by checking every stretch.
+11. I'm told that there's no first stretch only when no stretch qualifies.
 
 ## Other rules
 - If my times or costs are too many or too few, that's the refusal I get, even if one of them also falls or is negative.
+- When I ask for just the first stretch, I get the same refusal as from the whole search, even if it's my own condition's and the item comes after that stretch.
