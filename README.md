@@ -27,7 +27,7 @@ A *shrinking* condition stays true as a stretch shrinks, and a *growing* one sta
 | Required counts | Keys | | `contains_all(keys)`, `counts_at_least(map)` |
 
 - `both(a, b)` and `either(a, b)` combine two conditions, and can be nested. They fail with `MixedDirections` if one is shrinking and the other growing.
-- `find` fails with `NegativeAmount { position, amount }` if a total is given a negative amount. It names the first one, and its position in your list. The exception is a total that your own condition gives only some items, which counts only those. To avoid that, give it 0 for the others.
+- `find` fails with `NegativeAmount { position, amount }` if a total is given a negative amount. It names the first one, and its position in your list. The exception is a total that your own condition doesn't give one amount for each item, or empties during a search. It counts the amounts that it was given since it was emptied, so to skip an item, give it 0.
 - `condition.of(field)` applies a condition to your own items. `field` is a named function, and you have to import `Condition`.
 - For a condition of your own, implement `Condition` with `direction`, `empty_window`, `enter`, `leave` and `holds`, as the demo's `FewHeavy` does. Nothing can check that your `direction` is true, and if it isn't, the answers are wrong.
 - `find` starts by calling `empty_window`, so a condition forgets any items that you've passed to its `enter`. If your own condition wraps another, pass that call on.

@@ -12,8 +12,8 @@ pub fn total_at_least(limit: Int) -> Total { Total { limit: :at_least(limit) } }
 pub type Total { limit: Limit, total: i128 = 0, entered: Int = 0 }
 
 // The first negative amount in the list. With one, a total could fall as a stretch grows, and a
-// single pass would miss stretches. Its position is that in the list, except that a total which
-// your own condition gives only some items counts only those.
+// single pass would miss stretches. Its position counts the amounts that the total was given since
+// it was emptied. That's its position in the list, unless your own condition does otherwise.
 pub data NegativeAmount { position: Int, amount: Int }
 
 NegativeAmount is Shown {

@@ -64,5 +64,31 @@ test "one that it gives only some items counts only those" {
   expect find([2, 3, 2, -1], condition) fails NegativeAmount { position: 1, amount: -1 }
 }
 
+// Another, which gives its total each leg of a trip, and empties it at a trip that has none.
+data Trips { budget: Total }
+
+Trips is Condition {
+  fn direction(self) -> Direction { @budget.direction() }
+  fn empty_window(edit self) { @budget.empty_window() }
+
+  fn enter(edit self, legs: List<Int>) fails NegativeAmount {
+    if legs.is_empty() { @budget.empty_window() }
+    for leg in legs { @budget.enter(leg) }
+  }
+
+  fn leave(edit self, legs: List<Int>) {
+    for leg in legs { @budget.leave(leg) }
+  }
+
+  fn holds(self) -> Bool { @budget.holds() }
+}
+
+test "one that it gives several amounts for an item, or empties, counts since it was emptied" {
+  trips: List<List<Int>> = [[1, 2], [], [3], [4, -1]]
+  condition = Trips { budget: total_at_most(99) }
+  expect find(trips[..1] + trips[2..], condition) fails NegativeAmount { position: 4, amount: -1 }
+  expect find(trips, condition) fails NegativeAmount { position: 2, amount: -1 }
+}
+
 expect "{NegativeAmount { position: 3, amount: -2 }}"
   == "a total can't include the negative amount -2, at position 3"
