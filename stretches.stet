@@ -4,6 +4,7 @@ pub module
 
 part src/condition
 part src/answers
+part src/first
 part src/measures
 part src/best
 part src/few

@@ -26,8 +26,8 @@ pub trait Condition {
     claim if (old self).is_specified() { @summarizes([]) }
     claim @has_counted(0, 0)
 
-  // Adds an item at the window's end, or fails to refuse the whole list. Every item enters, in
-  // order.
+  // Adds an item at the window's end, or fails to refuse the whole list. Items enter in order, and
+  // none is skipped.
   enter(edit self, item: Self.Item) fails Self.Failure
     claim means_the_same(self, old self)
     claim every window: [Self.Item] {

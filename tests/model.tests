@@ -18,7 +18,7 @@ pub fn every_passing<T>(items: [T], passes: fn([T]) -> Bool) -> List<Stretch> {
 }
 
 // Expects all of the package's answers to be those that come from checking every stretch.
-pub fn expect_same_answers<C: Condition>(
+pub fn expect_same_answers<C: Copy + Condition>(
   items: [C.Item],
   take condition: C,
   direction: Direction,
@@ -44,6 +44,13 @@ pub fn expect_same_answers<C: Condition>(
     from_here = passing.filter(it => it.start == start)
     expect found.reach(start)
       == if direction == :growing { from_here.first() } else { from_here.last() }
+  }
+
+  first = stretches.find_first(items, condition)
+  expect first == passing.first_where(it => is_tightest(it, passing, direction))
+  expect first == match direction {
+    :growing => passing.min_by(it => (it.end, -it.start))
+    :shrinking => passing.min_by(it => (it.start, -it.end))
   }
 
   // These steps are uneven, and have zeros to make ties.

@@ -19,6 +19,7 @@ fn expect_use_is_forgotten<C: Copy + Condition of Int>(
   found = find(items, used)
   expected = find(items, condition)
   for start in 0..items.size { expect found.reach(start) == expected.reach(start) }
+  expect stretches.find_first(items, used) == expected.tightest().first()
 }
 
 fn doubled(amount: Int) -> Int { 2 * amount }

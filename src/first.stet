@@ -1,0 +1,42 @@
+// Finds just the first stretch, without searching the rest of the list.
+
+part of stretches
+
+// The first of the tightest stretches, or none if no stretch qualifies. For a growing condition it
+// ends soonest and starts as late as it can, and for a shrinking one it starts soonest and goes as
+// far as it can. It fails just as `find` does, even for an item that comes after that stretch.
+pub fn find_first<C: Condition>(items: [C.Item], take condition: C) -> Stretch? fails C.Failure {
+  // The pass is the same as `find`'s, so if it runs to the end, it meets the same refusal.
+  can_stop_early = C.Failure is nothing
+
+  direction = condition.direction()
+  var window = take condition, start = 0, first: Stretch? = none
+  window.empty_window()
+
+  for at, item in items {
+    window.enter(item)
+    earliest = start
+    while start <= at and direction.has_turned(window.holds()) {
+      window.leave(items[start])
+      start += 1
+    }
+
+    if first is none and start > earliest {
+      first = match direction {
+        // The window qualified until this item came, unless it was empty.
+        :shrinking => if earliest < at { Stretch { start: earliest, end: at } } else { none }
+        // It qualified until its last loss.
+        :growing => Stretch { start: start - 1, end: at + 1 }
+      }
+    }
+
+    if can_stop_early and first is not none { return first }
+  }
+
+  // A shrinking condition may hold to the end of the list.
+  if first is none and direction == :shrinking and start < items.size {
+    return Stretch { start, end: items.size }
+  }
+
+  first
+}
