@@ -37,32 +37,31 @@ fn check<C: Copy + Condition>(name: Str, items: [C.Item], condition: C, expected
   whole = Clock.monotonic() - began
   if found.tightest().first() != expected { panic("{name} has the wrong tightest stretches") }
 
-  // The best of three leaves out a pause of the machine's.
-  var quickest = 1h
-  for _ in 0..3 {
-    asked = Clock.monotonic()
-    first = find_first(items, condition)
-    quickest = min(quickest, Clock.monotonic() - asked)
-    if first != expected { panic("{name} has the wrong first stretch") }
+  asked = Clock.monotonic()
+  if find_first(items, condition) != expected { panic("{name} has the wrong first stretch") }
+  took = Clock.monotonic() - asked
+  Console.print("{name}: {took}, and {whole} for the whole search")
+  took < whole / 10
+}
+
+// The machine may pause during one try. Each has its own list, or the optimizer would reuse work.
+fn check_is_quick<C: Copy + Condition of Delivery>(name: Str, deliveries: [Delivery], condition: C)
+    fails C.Failure {
+  for skipped in [0, 3, 6] {
+    if check(name, deliveries[skipped..], condition, Stretch { start: 0, end: 3 }) { return }
   }
 
-  Console.print("{name}: {quickest}, and {whole} for the whole search")
-  quickest < whole / 10
+  panic("{name} took a tenth of the whole search's time, or more")
 }
 
 fn check_near_the_start(deliveries: [Delivery]) {
-  expected = Stretch { start: 0, end: 3 }
   has_every_part = contains_all(parts).of(part_name)
-  steady = both(OneFrame {}, spread_at_most(0).of(kilos))
-  are_quick = [
-    check("every part", deliveries, has_every_part, expected),
-    check("my own", deliveries, OneFrame {}, expected),
-    check("a pair", deliveries, steady, expected),
-  ]
-
-  if are_quick.has(false) { panic("one took a tenth of the whole search's time") }
+  check_is_quick("every part", deliveries, has_every_part)
+  check_is_quick("my own", deliveries, OneFrame {})
+  check_is_quick("a pair", deliveries, both(OneFrame {}, spread_at_most(0).of(kilos)))
 
   // With a total, every amount has to be read.
+  expected = Stretch { start: 0, end: 3 }
   _ = check("a total", deliveries, total_at_most(60).of(kilos), expected)
   enough = both(has_every_part, total_at_least(60).of(kilos))
   _ = check("every part and a total", deliveries, enough, expected)
