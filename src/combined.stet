@@ -71,6 +71,8 @@ pub Combined<A, B> is Condition {
     }
   }
 
+  fn may_refuse(self, item: A.Item) -> Bool { @first.may_refuse(item) or @second.may_refuse(item) }
+
   spec fn is_met_by(self, stretch: [A.Item]) -> Bool {
     match @needs {
       :both => @first.is_met_by(stretch) and @second.is_met_by(stretch)

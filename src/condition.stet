@@ -55,6 +55,10 @@ pub trait Condition {
       if window.size > 0 and @summarizes(window) { result == @is_met_by(window) }
     }
 
+  // It's false only if `enter` would accept this item, whatever is in the window. That lets
+  // `find_first` skim a list for refusals, which is much quicker than moving the window over it.
+  internal may_refuse(self, _item: Self.Item) -> Bool { not (Self.Failure is nothing) }
+
   // What the condition means: the stretches that meet it, and the items that it refuses.
   spec is_met_by(self, _stretch: [Self.Item]) -> Bool { false }
   spec refuses(self, _item: Self.Item) -> Bool { false }

@@ -4,6 +4,7 @@ part of stretches
 
 // The same condition, on what a named function reads from each item, as in
 // `total_at_most(500).of(grams)`. The function is called as an item enters, and again as it leaves.
+// `find_first` may also call it to look for a refusal.
 pub fn Condition.of<Self, T>(take self, take field: fn(T) -> Self.Item) -> OfField<T, Self> {
   Mapped { inner: self, field }
 }
@@ -38,6 +39,11 @@ pub Mapped<T, V, C> is Condition {
   }
 
   fn holds(self) -> Bool { @inner.holds() }
+
+  fn may_refuse(self, item: T) -> Bool {
+    if C.Failure is nothing { return false }
+    @inner.may_refuse(read_field(@field, item))
+  }
 
   spec fn is_met_by(self, stretch: [T]) -> Bool { @inner.is_met_by(values_of(@field, stretch)) }
 

@@ -6,9 +6,6 @@ part of stretches
 // ends soonest and starts as late as it can, and for a shrinking one it starts soonest and goes as
 // far as it can. It fails just as `find` does, even for an item that comes after that stretch.
 pub fn find_first<C: Condition>(items: [C.Item], take condition: C) -> Stretch? fails C.Failure {
-  // The pass is the same as `find`'s, so if it runs to the end, it meets the same refusal.
-  can_stop_early = C.Failure is nothing
-
   direction = condition.direction()
   var window = take condition, start = 0, first: Stretch? = none
   window.empty_window()
@@ -21,16 +18,18 @@ pub fn find_first<C: Condition>(items: [C.Item], take condition: C) -> Stretch? 
       start += 1
     }
 
-    if first is none and start > earliest {
-      first = match direction {
-        // The window qualified until this item came, unless it was empty.
-        :shrinking => if earliest < at { Stretch { start: earliest, end: at } } else { none }
-        // It qualified until its last loss.
-        :growing => Stretch { start: start - 1, end: at + 1 }
-      }
+    if first is not none or start == earliest { continue }
+    first = match direction {
+      // The window qualified until this item came, unless it was empty.
+      :shrinking => if earliest < at { Stretch { start: earliest, end: at } } else { continue }
+      // It qualified until its last loss.
+      :growing => Stretch { start: start - 1, end: at + 1 }
     }
 
-    if can_stop_early and first is not none { return first }
+    // If a later item may be refused, the pass goes on as in `find`, and meets the same refusal.
+    if C.Failure is nothing or not items[at + 1..].any(later => window.may_refuse(later)) {
+      return first
+    }
   }
 
   // A shrinking condition may hold to the end of the list.

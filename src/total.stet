@@ -34,6 +34,7 @@ pub Total is Condition {
 
   fn leave(edit self, item: Int) { @total -= item }
   fn holds(self) -> Bool { @limit.admits(@total) }
+  fn may_refuse(self, item: Int) -> Bool { item < 0 }
 
   spec fn is_met_by(self, stretch: [Int]) -> Bool { @limit.is_met_by(stretch.sum()) }
   spec fn refuses(self, item: Int) -> Bool { item < 0 }

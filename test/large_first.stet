@@ -60,7 +60,7 @@ fn check_near_the_start(deliveries: [Delivery]) {
   check_is_quick("my own", deliveries, OneFrame {})
   check_is_quick("a pair", deliveries, both(OneFrame {}, spread_at_most(0).of(kilos)))
 
-  // With a total, every amount has to be read.
+  // With a total, every amount has to be read, in case one is negative.
   expected = Stretch { start: 0, end: 3 }
   _ = check("a total", deliveries, total_at_most(60).of(kilos), expected)
   enough = both(has_every_part, total_at_least(60).of(kilos))

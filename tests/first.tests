@@ -90,6 +90,11 @@ test "the search stops at the item that settles the answer" {
   expect find_first(weights, nested) == Stretch { start: 0, end: 2 }
 }
 
+test "so it does beside a total, if no later amount is negative" {
+  condition = both(total_at_most(999).of(doubled), OneHeavy {})
+  expect find_first([80, 20, 75, 0], condition) == Stretch { start: 0, end: 2 }
+}
+
 test "a negative amount is refused, even after the first stretch" {
   // With the -9, all three fit, so 0..1 would be wrong.
   expect find_first([5, 9, -9], total_at_most(8)) fails NegativeAmount { position: 2, amount: -9 }
