@@ -1,18 +1,19 @@
 // This file is only here for its proofs, and the package's users can't import it. Each function
 // calls `find` with a ready-made condition, and claims in plain terms which stretches qualify. Its
-// parts cover directions, refusals, panics, the order of the calls and rankings.
+// parts cover directions, refusals, panics, the order of the calls, rankings and `find_first`.
 
 part proved/directions
 part proved/refusals
 part proved/panics
 part proved/order
 part proved/rankings
+part proved/first
 
 import ./stretches {
   AllDistinct, Combined, Condition, Direction, Distinct, NegativeAmount, OfField, Ranking, Required,
   Spread, Stretch, Stretches, Total,
 }
-import ./stretches { distinct_count, find, values_of }
+import ./stretches { distinct_count, find, find_first, values_of }
 
 // The stretches that qualify are just those that pass the test.
 spec fn agrees<T: Exact>(found: Stretches, items: [T], passes: fn([T]) -> Bool) -> Bool {

@@ -16,6 +16,7 @@ part src/required
 part src/field
 part src/combined
 part src/proofs/find
+part src/proofs/first
 part src/proofs/answers
 part src/proofs/few
 part src/proofs/spread

@@ -38,6 +38,7 @@ pub fn watch(size: Size, direction: Direction, verdicts: Verdicts) {
   claim never panics
 
   _ = find(List.filled_by(size, at => at), Watcher { direction, verdicts })
+  _ = find_first(List.filled_by(size, at => at), Watcher { direction, verdicts })
 }
 
 pub fn watch_nested(size: Size, direction: Direction, verdicts: [Verdicts; 3]) {
@@ -48,9 +49,13 @@ pub fn watch_nested(size: Size, direction: Direction, verdicts: [Verdicts; 3]) {
   b = Watcher { direction, verdicts: verdicts[1] }
   c = Watcher { direction, verdicts: verdicts[2] }
   _ = find(positions, stretches.both(a, stretches.either(b, c)))
+  _ = find_first(positions, stretches.both(a, stretches.either(b, c)))
   _ = find(positions, stretches.either(a, stretches.both(b, c)))
+  _ = find_first(positions, stretches.either(a, stretches.both(b, c)))
   _ = find(positions, stretches.both(a, stretches.both(b, c)))
+  _ = find_first(positions, stretches.both(a, stretches.both(b, c)))
   _ = find(positions, stretches.either(a, stretches.either(b, c)))
+  _ = find_first(positions, stretches.either(a, stretches.either(b, c)))
 }
 
 pub data Row { position: Int }
@@ -62,4 +67,5 @@ pub fn watch_field(size: Size, direction: Direction, verdicts: Verdicts) {
 
   rows = List.filled_by(size, at => Row { position: at })
   _ = find(rows, Watcher { direction, verdicts }.of(position))
+  _ = find_first(rows, Watcher { direction, verdicts }.of(position))
 }

@@ -31,6 +31,35 @@ pub fn search_field_totals(deliveries: [Delivery], condition: Total) {
   _ = search(deliveries, condition.of(kilos))
 }
 
+// The same for `find_first`.
+fn search_first<C: Condition>(items: [C.Item], take condition: C) -> Stretch? fails C.Failure {
+  proved require condition.is_specified()
+  claim never panics
+  claim terminates
+
+  find_first(items, condition)
+}
+
+pub fn search_first_amounts(amounts: [Int], total: Total, other: Total, spread: Spread) {
+  _ = (search_first(amounts, spread), search_first(amounts, total))
+  _ = search_first(amounts, stretches.both(total, other))
+  _ = search_first(amounts, stretches.either(total, other))
+}
+
+pub fn search_first_keys(
+  numbers: [Int],
+  names: [Text],
+  kinds: Distinct<Int>,
+  no_repeats: AllDistinct<Text>,
+  required: Required<Text>,
+) {
+  _ = (search_first(numbers, kinds), search_first(names, no_repeats), search_first(names, required))
+}
+
+pub fn search_first_field_totals(deliveries: [Delivery], condition: Total) {
+  _ = search_first(deliveries, condition.of(kilos))
+}
+
 pub fn build_required(wanted: [Text], required: Map<Text, Int>) {
   claim never panics
   claim terminates

@@ -82,6 +82,10 @@ pub Combined<A, B> is Condition {
 
   spec fn refuses(self, item: A.Item) -> Bool { @first.refuses(item) or @second.refuses(item) }
 
+  spec fn skim_finds(self, item: A.Item) -> Bool {
+    @first.skim_finds(item) or @second.skim_finds(item)
+  }
+
   spec fn summarizes(self, window: [A.Item]) -> Bool {
     @first.summarizes(window)
       and @second.summarizes(window)

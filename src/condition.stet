@@ -57,11 +57,18 @@ pub trait Condition {
 
   // It's false only if `enter` would accept this item, whatever is in the window. That lets
   // `find_first` skim a list for refusals, which is much quicker than moving the window over it.
-  internal may_refuse(self, _item: Self.Item) -> Bool { not (Self.Failure is nothing) }
+  internal may_refuse(self, _item: Self.Item) -> Bool {
+    claim if @skim_finds(_item) { result }
+
+    not (Self.Failure is nothing)
+  }
 
   // What the condition means: the stretches that meet it, and the items that it refuses.
   spec is_met_by(self, _stretch: [Self.Item]) -> Bool { false }
   spec refuses(self, _item: Self.Item) -> Bool { false }
+
+  // The refused items that `may_refuse` is proved not to miss.
+  spec skim_finds(self, _item: Self.Item) -> Bool { false }
 
   // Whether the condition's state is right for a window that has these items.
   spec summarizes(self, _window: [Self.Item]) -> Bool { false }
@@ -75,7 +82,8 @@ pub trait Condition {
 
 pub spec fn means_the_same<C: Condition>(a: C, b: C) -> Bool {
   (every stretch: [C.Item] { a.is_met_by(stretch) == b.is_met_by(stretch) })
-    and every item: C.Item { a.refuses(item) == b.refuses(item) }
+    and (every item: C.Item { a.refuses(item) == b.refuses(item) })
+    and every item: C.Item { a.skim_finds(item) == b.skim_finds(item) }
 }
 
 // If the verdict on a stretch has turned, then so has the verdict on any that's around it.

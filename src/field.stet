@@ -52,6 +52,10 @@ pub Mapped<T, V, C> is Condition {
     value_of(@field, item).size == 0 or @inner.refuses(value_of(@field, item)[0])
   }
 
+  spec fn skim_finds(self, item: T) -> Bool {
+    value_of(@field, item).size > 0 and @inner.skim_finds(value_of(@field, item)[0])
+  }
+
   spec fn summarizes(self, window: [T]) -> Bool {
     values = values_of(@field, window)
     values.size == window.size and @inner.summarizes(values)

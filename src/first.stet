@@ -6,16 +6,52 @@ part of stretches
 // ends soonest and starts as late as it can, and for a shrinking one it starts soonest and goes as
 // far as it can. It fails just as `find` does, even for an item that comes after that stretch.
 pub fn find_first<C: Condition>(items: [C.Item], take condition: C) -> Stretch? fails C.Failure {
+  spec rule = old condition
+
+  claim if succeeds and result is some(found) { found.end <= items.size }
+  claim if rule.is_specified() and fails { items.any(item => rule.refuses(item)) }
+  claim if rule.is_specified() and succeeds {
+    every item in items { not (rule.refuses(item) and rule.skim_finds(item)) }
+  }
+
+  claim if rule.is_specified() and succeeds and not items.any(item => rule.refuses(item)) {
+    is_first(rule, rule.direction(), items, result)
+  }
+
   direction = condition.direction()
+  spec is_sound = rule.is_specified() and not items.any(item => rule.refuses(item))
   var window = take condition, start = 0, first: Stretch? = none
   window.empty_window()
 
   for at, item in items {
+    invariant start <= at and means_the_same(window, rule) and window.has_counted(at, start)
+    invariant if first is some(found) { found.end <= items.size }
+    invariant if rule.is_specified() { has_window(rule, items, window, start, at) }
+    invariant if is_sound {
+      if first is none {
+        is_unsettled(rule, direction, items, start, at)
+      } else {
+        is_first(rule, direction, items, first)
+      }
+    }
+
     window.enter(item)
     earliest = start
     while start <= at and direction.has_turned(window.holds()) {
+      decreases at + 1 - start
+      invariant earliest <= start <= at + 1 and means_the_same(window, rule)
+      invariant window.has_counted(at + 1, start)
+      invariant if rule.is_specified() { has_window(rule, items, window, start, at + 1) }
+      invariant if is_sound {
+        every gone in earliest..start { has_turned(rule, direction, items, gone, at + 1) }
+      }
+
       window.leave(items[start])
       start += 1
+    }
+
+    proof if is_sound and first is none {
+      item_settles(rule, direction, items, earliest, start, at)
     }
 
     if first is not none or start == earliest { continue }
@@ -31,6 +67,8 @@ pub fn find_first<C: Condition>(items: [C.Item], take condition: C) -> Stretch? 
       return first
     }
   }
+
+  proof if is_sound and first is none { end_settles(rule, direction, items, start) }
 
   // A shrinking condition may hold to the end of the list.
   if first is none and direction == :shrinking and start < items.size {

@@ -38,6 +38,7 @@ pub Total is Condition {
 
   spec fn is_met_by(self, stretch: [Int]) -> Bool { @limit.is_met_by(stretch.sum()) }
   spec fn refuses(self, item: Int) -> Bool { item < 0 }
+  spec fn skim_finds(self, item: Int) -> Bool { item < 0 }
 
   // The last two parts are why the total can't overflow.
   spec fn summarizes(self, window: [Int]) -> Bool {

@@ -1,0 +1,103 @@
+// `find_first` gives the first of the tightest stretches, and refuses what `find` does.
+
+part of proved
+
+// The answer passes the test, and none that does starts sooner, or as soon and goes further.
+spec fn starts_soonest<T: Exact>(answer: Stretch?, items: [T], passes: fn([T]) -> Bool) -> Bool {
+  (if answer is some(it) { it.end <= items.size and passes(items[it.start..it.end]) } else { true })
+    and every end in 1..=items.size {
+      every start in 0..end {
+        not passes(items[start..end])
+          or (answer is some(it) and (it.start, -it.end) <= (start, -end))
+      }
+    }
+}
+
+// The answer passes the test, and none that does ends sooner, or as soon and starts later.
+spec fn ends_soonest<T: Exact>(answer: Stretch?, items: [T], passes: fn([T]) -> Bool) -> Bool {
+  (if answer is some(it) { it.end <= items.size and passes(items[it.start..it.end]) } else { true })
+    and every end in 1..=items.size {
+      every start in 0..end {
+        not passes(items[start..end])
+          or (answer is some(it) and (it.end, -it.start) <= (end, -start))
+      }
+    }
+}
+
+pub fn first_van(amounts: [Int], limit: Int) -> Stretch? {
+  claim fails == amounts.any(amount => amount < 0)
+  claim if fails NegativeAmount(problem) { names_the_first(problem, amounts) }
+  claim if succeeds { starts_soonest(result, amounts, part => part.sum() <= limit) }
+
+  find_first(amounts, stretches.total_at_most(limit))
+}
+
+pub fn first_complete_set(parts: [Text], wanted: [Text]) -> Stretch? {
+  claim ends_soonest(result, parts, run => every part in wanted {
+    run.count_of(part) >= wanted.count_of(part)
+  })
+
+  find_first(parts, stretches.contains_all(wanted))
+}
+
+pub fn first_van_of_field(deliveries: [Delivery], limit: Int) -> Stretch? {
+  claim fails == deliveries.any(delivery => delivery.kilos < 0)
+  claim if fails NegativeAmount(problem) { names_the_first(problem, deliveries.map(kilos)) }
+  claim if succeeds {
+    starts_soonest(result, deliveries, run => weight(run) <= limit)
+  }
+
+  find_first(deliveries, at_most_kilos(limit))
+}
+
+pub fn first_refusal_by_deep(amounts: [Int], condition: DeepTotal) -> Stretch? {
+  claim if condition.is_specified() { fails == amounts.any(amount => amount < 0) }
+  claim if condition.is_specified() and fails NegativeAmount(problem) {
+    names_the_first(problem, amounts)
+  }
+
+  find_first(amounts, condition)
+}
+
+// This is proved for each type of condition that the functions below give it.
+fn first_of<C: Copy + Condition>(items: [C.Item], condition: C) -> Stretch? fails C.Failure {
+  proved require condition.is_specified()
+  claim fails == items.any(item => condition.refuses(item))
+  claim if succeeds and find(items, condition) returns found and found.tightest() returns tightest {
+    result == tightest.first()
+  }
+
+  first = find_first(items, condition)
+  proof if find(items, condition) returns found and found.tightest() returns tightest {
+    stretches.leads_the_tightest(condition, items, first, found, tightest)
+  }
+
+  first
+}
+
+pub fn first_of_totals(amounts: [Int], condition: Total) { _ = first_of(amounts, condition) }
+pub fn first_of_spreads(values: [Int], condition: Spread) { _ = first_of(values, condition) }
+pub fn first_of_distinct(keys: [Int], condition: Distinct<Int>) { _ = first_of(keys, condition) }
+
+pub fn first_of_all_distinct(keys: [Text], condition: AllDistinct<Text>) {
+  _ = first_of(keys, condition)
+}
+
+pub fn first_of_required(keys: [Text], condition: Required<Text>) { _ = first_of(keys, condition) }
+
+pub fn first_of_pairs(amounts: [Int], total: Total, kinds: Distinct<Int>) {
+  _ = first_of(amounts, stretches.both(total, kinds))
+  _ = first_of(amounts, stretches.either(total, kinds))
+}
+
+pub fn first_of_deep(amounts: [Int], required: Required<Int>, spread: Spread, total: Total) {
+  _ = first_of(amounts, build_deep(required, spread, total))
+}
+
+pub fn first_of_field_totals(deliveries: [Delivery], condition: Total) {
+  _ = first_of(deliveries, condition.of(kilos))
+}
+
+pub fn first_of_fields(deliveries: [Delivery], required: Required<Text>, total: Total) {
+  _ = first_of(deliveries, stretches.both(required.of(part_name), total.of(kilos)))
+}
