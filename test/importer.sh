@@ -11,7 +11,7 @@ stet new . tool empty
 stet add "$package" acme/stretches
 
 cat > src/main.stet <<'END'
-import acme/stretches { Condition, Direction, both, either, find }
+import acme/stretches { Condition, Direction, both, either, find, find_first }
 
 data Order { town: Text, price: F64, boxes: List<Int> }
 
@@ -68,10 +68,25 @@ fn longest_loads(kilos: [Int]) -> List<stretches.Stretch> {
   find(kilos, stretches.total_at_most(80)).by_items().longest_few(3)
 }
 
+// The same goes for the first stretch, which may leave later fields unread.
+fn first_orders(orders: [Order]) -> stretches.Stretch? {
+  claim if succeeds and result is some(first) { first.end <= orders.size }
+
+  light = stretches.total_at_most(100).of(box_kilos(_, 0))
+  alike = stretches.spread_at_most(3).of(first_digit).of(box_kilos(_, 1))
+  find_first(orders, either(both(light, alike), FewCostly {}.of(price)))
+}
+
+fn first_load(kilos: [Int]) -> stretches.Stretch? {
+  claim if succeeds and result is some(load) { kilos[load.start..load.end].sum() <= 80 }
+
+  find_first(kilos, stretches.total_at_most(80))
+}
+
 fn main() {
   orders = [Order { town: "Ely", price: 9.5, boxes: [1, 2] }]
   Console.print("{searched_orders(orders)} {searched_words(["a"])} {fit_one_line(["a"])}")
-  Console.print("{longest_loads([1])}")
+  Console.print("{longest_loads([1])} {first_orders(orders) is none} {first_load([1]) is none}")
 }
 END
 stet prove --thorough
