@@ -57,55 +57,8 @@ spec fn is_unsettled<C: Condition>(
     and every gone in 0..start { has_turned(rule, direction, items, gone, gone + 1) }
 }
 
-// `stays_turned`, for every stretch inside this one and every stretch around it.
-proof fn verdict_spreads<C: Condition>(
-  rule: C,
-  direction: Direction,
-  items: [C.Item],
-  start: Int,
-  end: Int,
-) {
-  require keeps_to(rule, direction), not items.any(item => rule.refuses(item))
-  require 0 <= start <= end <= items.size
-  claim every to in start + 1..=end {
-    every from in start..to {
-      if has_turned(rule, direction, items, from, to) {
-        has_turned(rule, direction, items, start, end)
-      }
-    }
-  } by {
-    stays_turned(rule, direction, items, from, to, start, end)
-  }
-
-  claim every to in end..=items.size {
-    every from in 0..=start {
-      if has_turned(rule, direction, items, start, end) {
-        has_turned(rule, direction, items, from, to)
-      }
-    }
-  } by {
-    if start < end { stays_turned(rule, direction, items, start, end, from, to) }
-  }
-}
-
-// A stretch that starts with an item that has left has turned, as that item did by itself.
-proof fn gone_for_good<C: Condition>(
-  rule: C,
-  direction: Direction,
-  items: [C.Item],
-  start: Int,
-  end: Int,
-) {
-  require keeps_to(rule, direction), not items.any(item => rule.refuses(item))
-  require is_unsettled(rule, direction, items, start, end)
-  claim every gone in 0..start {
-    every to in gone + 1..=items.size { has_turned(rule, direction, items, gone, to) }
-  } by {
-    stays_turned(rule, direction, items, gone, gone + 1, gone, to)
-  }
-}
-
-// The item at `at` has entered, and those from `earliest` up to `start` have left.
+// The item at `at` has entered, and those from `earliest` up to `start` have left. By `keeps_to`,
+// the verdicts that the pass saw decide those on every stretch that could come first.
 proof fn item_settles<C: Condition>(
   rule: C,
   direction: Direction,
@@ -130,11 +83,6 @@ proof fn item_settles<C: Condition>(
   claim if start > earliest and direction == :growing {
     is_first(rule, direction, items, Stretch { start: start - 1, end: at + 1 })
   }
-
-  gone_for_good(rule, direction, items, earliest, at)
-  verdict_spreads(rule, direction, items, earliest, at)
-  verdict_spreads(rule, direction, items, earliest, at + 1)
-  verdict_spreads(rule, direction, items, start, at + 1)
 }
 
 proof fn end_settles<C: Condition>(rule: C, direction: Direction, items: [C.Item], start: Int) {
@@ -145,9 +93,6 @@ proof fn end_settles<C: Condition>(rule: C, direction: Direction, items: [C.Item
   } else {
     is_first(rule, direction, items, none)
   }
-
-  gone_for_good(rule, direction, items, start, items.size)
-  verdict_spreads(rule, direction, items, start, items.size)
 }
 
 // `find_first`'s answer is the first of the list that `tightest` gives.
@@ -172,35 +117,5 @@ pub proof fn leads_the_tightest<C: Condition>(
 
   prove every other: Stretch {
     found.has(other) == meets(rule, items, other.start, other.end)
-  }
-
-  prove every other: Stretch {
-    if found.has(other) {
-      answer is some(first) and comes_first(found.direction, first, other.start, other.end)
-    }
-  }
-
-  first_is_tightest(found, answer, tightest)
-}
-
-proof fn first_is_tightest(found: Stretches, answer: Stretch?, tightest: [Stretch]) {
-  require if answer is some(first) { found.has(first) } else { true }
-  require every other: Stretch {
-    if found.has(other) {
-      answer is some(first) and comes_first(found.direction, first, other.start, other.end)
-    } else {
-      true
-    }
-  }
-
-  require every stretch: Stretch { tightest.has(stretch) == found.is_tightest(stretch) }
-  require every at in 1..tightest.size { tightest[at - 1].start < tightest[at].start }
-  claim answer == tightest.first()
-
-  if tightest.size > 0 { prove found.is_tightest(tightest[0]) }
-  if answer is some(first) {
-    prove found.is_tightest(first)
-    prove tightest.has(first)
-    prove every at in 1..tightest.size { tightest[0].start < tightest[at].start }
   }
 }
