@@ -69,3 +69,31 @@ pub fn watch_field(size: Size, direction: Direction, verdicts: Verdicts) {
   _ = find(rows, Watcher { direction, verdicts }.of(position))
   _ = find_first(rows, Watcher { direction, verdicts }.of(position))
 }
+
+// It may refuse any item, so beside it `find_first` goes on after its answer is settled.
+type Refuser { direction: Direction, refused: Set<Int> }
+pub data Refused {}
+
+Refuser is Condition {
+  fn direction(self) -> Direction { @direction }
+  fn empty_window(edit self) {}
+
+  fn enter(edit self, item: Int) fails Refused {
+    if @refused.has(item) { fail Refused {} }
+  }
+
+  fn leave(edit self, _item: Int) {}
+  fn holds(self) -> Bool { true }
+}
+
+pub fn watch_past_the_first(
+  size: Size,
+  direction: Direction,
+  verdicts: Verdicts,
+  refused: Set<Int>,
+) {
+  claim never panics
+
+  condition = stretches.both(Watcher { direction, verdicts }, Refuser { direction, refused })
+  _ = find_first(List.filled_by(size, at => at), condition)
+}
