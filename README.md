@@ -1,5 +1,5 @@
 # stretches
-A Stet package that finds the consecutive stretches of a list that meet a condition: the longest, the shortest, all the tightest, the reach from each start and how many there are. It makes one pass, in which each item enters and leaves a window at most once. You can then rank the stretches by items, time or cost, and get the best few that don't overlap.
+A Stet package that finds the consecutive stretches of a list that meet a condition: the longest, the shortest, all the tightest, the reach from each start and how many there are. It makes one pass, in which each item enters and leaves a window at most once. You can then rank the stretches by items, time or cost, and get the best few that don't overlap. Or you can ask for just the first stretch.
 
 Add it with `stet add DIR acme/stretches`, where DIR is this folder and `acme` is any scope you like.
 
@@ -30,7 +30,7 @@ A *shrinking* condition stays true as a stretch shrinks, and a *growing* one sta
 - `find` fails with `NegativeAmount { position, amount }` if a total is given a negative amount. It names the first one, and its position in your list. The exception is a total that your own condition doesn't give one amount for each item, or empties during a search. It counts the amounts that it was given since it was emptied, so to skip an item, give it 0.
 - `condition.of(field)` applies a condition to your own items. `field` is a named function, and you have to import `Condition`.
 - For a condition of your own, implement `Condition` with `direction`, `empty_window`, `enter`, `leave` and `holds`, as the demo's `FewHeavy` does. Nothing can check that your `direction` is true, and if it isn't, the answers are wrong.
-- `find` starts by calling `empty_window`, so a condition forgets any items that you've passed to its `enter`. If your own condition wraps another, pass that call on.
+- Each search starts by calling `empty_window`, so a condition forgets any items that you've passed to its `enter`. If your own condition wraps another, pass that call on.
 
 ```stet
 import acme/stretches { Condition, Stretch }
@@ -67,6 +67,31 @@ test "the shortest run with every part and at least 100 kg" {
 | `item_count()` | How many items were searched. |
 
 The last two and `reach` take constant time, and the rest take linear time. A `Stretches` holds 8 bytes for each item. On ten million random Ints below 1,000, `find` took 0.1 to 0.5 seconds, depending on the condition.
+
+## Just the first stretch
+`find_first(items, condition)` returns the first of the tightest stretches, or none if no stretch qualifies. For a growing condition, that's the one that ends soonest, starting as late as it can. For a shrinking one, it's the one that starts soonest, going as far as it can. It takes any condition that `find` does, and keeps nothing but the condition's window.
+
+```stet
+import acme/stretches { Stretch }
+
+test "the first complete set of parts, and what goes in the first van" {
+  parts: List<Text> = ["wheel", "wheel", "frame", "wheel", "bolt", "saddle", "frame", "wheel"]
+  has_every_part = stretches.contains_all<Text>(["frame", "wheel", "saddle"])
+  expect stretches.find_first(parts, has_every_part) == Stretch { start: 2, end: 6 }
+
+  kilos = [9, 12, 3, 4, 1, 5, 2]
+  expect stretches.find_first(kilos, stretches.total_at_most(8)) == Stretch { start: 2, end: 5 }
+  expect stretches.find_first(kilos, stretches.total_at_most(0)) is none
+}
+```
+
+It refuses the same lists as `find`, even for an item that comes after the first stretch. So what it does once the answer is settled depends on the condition:
+
+| The condition | Then `find_first` | On ten million items, with the stretch at the start |
+|-|-|-|
+| Can't refuse an item, whether it's ready-made or yours | Stops. | Under 0.1 ms |
+| Has a total in it | Reads the remaining amounts, in case one is negative. | 20 to 35 ms |
+| Has one of your own whose `enter` can fail, as when it wraps a total | Moves the window to the end of the list. | About as long as `find` |
 
 ## Ranking by time or cost
 Give a search a measure, and you get a `Ranking`. One search can have any number of them, whatever its condition, and they never change which stretches qualify.
@@ -130,6 +155,11 @@ These hold for every list and limit. A proof is about particular types, which pr
 - The longest, the shortest, the tightest, each reach and the count are right for the stretches that qualify, and ties go to the earliest. Nothing qualifies that's empty or outside the list.
 - Each ready-made condition starts with the direction in the table above, and a pair has that of its parts.
 
+**The first stretch,** whenever the call returns:
+- `find_first` gives the first of `find`'s tightest stretches, and none only if no stretch qualifies. That's proved for each ready-made condition, for `both` and `either` of a total and a number of distinct keys, for one nested condition, for a total of a field, and for `both` of that and required counts of a field.
+- With each of those, it refuses a list exactly when `find` does.
+- Its `NegativeAmount` names the first negative amount and its position. That's proved for `total_at_most` by itself and of a field, and for a total that's last in a nested condition.
+
 **Rankings,** for any result of `find`, whatever its condition:
 - A measure leaves the same stretches qualifying, and every stretch's length is exactly as the table above says.
 - By each measure, the best and the best few are what checking every stretch that qualifies would give, ties included. You get fewer than you asked for only when no stretch is left.
@@ -141,16 +171,16 @@ These hold for every list and limit. A proof is about particular types, which pr
 - `both` and `either` refuse a pair exactly when its directions differ.
 - Times or costs are refused exactly when their count is wrong, a time falls or a cost is negative. The refusal names both counts, or else the first bad value and its position.
 
-**One pass:** each item enters at most once and leaves at most once, in order, and `holds` is never asked of an empty window. The pass never starts again. That's proved whatever a condition answers, if it refuses no item, when it's given straight to `find`, through `.of`, or through two levels of `both` and `either`.
+**One pass:** each item enters at most once and leaves at most once, in order, and `holds` is never asked of an empty window. The pass never starts again. That's proved whatever a condition answers, if it refuses no item, when it's given straight to `find` or `find_first`, through `.of`, or through two levels of `both` and `either`. For `find_first`, it's also proved beside a condition that may refuse any item.
 
 **No panics,** unless memory runs out:
-- `find` ends, and nothing in it overflows or panics, with each ready-made condition by itself, with a total of a field and with a pair of totals.
-- The same goes for every question about its result, except `reach` at a start that has no item.
+- `find` and `find_first` end, and nothing in them overflows or panics, with each ready-made condition by itself, with a total of a field and with a pair of totals.
+- The same goes for every question about `find`'s result, except `reach` at a start that has no item.
 - It also goes for ranking that result by any times or costs, except `length` of a stretch that runs past the list.
 
 ## Where the proofs stop
-- Other combinations, keys and fields use the same code, but aren't proved here. If you write a claim about your own call of `find`, Stet proves again, at your types, those of the package's claims that it rests on. test/importer.sh does that, with fields that may panic.
-- Nothing is proved about which stretches meet a condition of your own, or a combination that has one. `find` trusts its `direction`, and that its `empty_window` forgets every item.
+- Other combinations, keys and fields use the same code, but aren't proved here. If you write a claim about your own call of `find` or `find_first`, Stet proves again, at your types, those of the package's claims that it rests on. test/importer.sh does that, with fields that may panic.
+- Nothing is proved about which stretches meet a condition of your own, or a combination that has one. A search trusts its `direction`, and that its `empty_window` forgets every item.
 - Your own calls of `enter`, `leave` and `holds` aren't checked. If an item leaves that isn't the window's first, or you carry on after `enter` has failed, they may panic or give wrong verdicts until `empty_window`.
 - A total works out a `NegativeAmount`'s position by counting the amounts that it's given after `empty_window`. So it trusts a condition of your own to give it one for each item.
 - `stet add` reports 32 unproved guards and a loop that may not end, since it judges each function for any caller and any state. The loop is in the best few, which are proved to end. The guards stay as run-time checks. The proofs above show that none can fail in the searches that they cover. In any other, a slip there would panic and not give a wrong answer.
@@ -159,5 +189,6 @@ These hold for every list and limit. A proof is about particular types, which pr
 - The answers for conditions of your own, and for other combinations and fields. They're compared with checking every stretch (tests/model.tests), as are those of every possible condition on up to five items.
 - That nothing overflows or panics in other combinations and fields, including at the ends of Int's range.
 - That the time is linear. test/large.stet runs ten million items through each kind of condition, including fields, Text keys, and rising, falling and equal values.
+- That `find_first` stops early, and that it passes on the refusals of your own conditions (tests/first.tests). test/large_first.stet requires it to take under a tenth of the whole search's time on ten million items, with conditions that can't refuse one. Its memory was only measured by hand.
 - How long ranking takes. test/large_rankings.stet asks for the best and the best million of a million items, by each measure and in both directions, and allows 10 seconds for each.
 - That `reach` panics at a start that has no item (test/reach.sh), that `length` does past the list (test/length.sh), that a condition without `empty_window` doesn't compile (test/empty_window.sh), and that the examples above run in an importing project (test/readme.sh).
