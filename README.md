@@ -146,32 +146,35 @@ Of equal lengths, the earlier start wins. With the same start too, the longest i
 `length` takes constant time, the best few take n log n for a list of n, and the rest take linear time. On a million random items, the best took under 10 ms, and up to a million of the best took at most 1.6 seconds. A `Ranking` holds 8 bytes for each item, or 16 by time and 24 by cost.
 
 ## What's proved
-These hold for every list and limit. A proof is about particular types, which proved.stet and proved/ choose: keys are Ints or Texts, and a field is one that a record stores.
+These hold for every list and limit, with the conditions that each one names. Two things narrow them:
+- A proof is about particular types, which proved.stet and proved/ choose. A field is one that a record stores, and keys are Ints or Texts, but often just one of the two. For example, with `distinct_at_most`, the first stretch and "No panics" are proved for Int keys, and only tested for Text keys.
+- A rule about an answer or a refusal is about calls that end without a panic. "No panics", below, lists the calls that always do.
 
-**The answers,** whenever the call returns:
+**The answers:**
 - With each ready-made condition, the stretches that qualify are exactly those that checking every stretch would find. A condition that you've already called `enter` on starts from an empty window.
-- So they are with `both` and `either`. That's proved for a total and a number of distinct keys in all four pairings, and for one nested condition in each direction.
-- So they are with `.of(field)`. That's proved for `total_at_most` of a field, and for the condition in the second example above.
+- The same goes for `both` and `either` of a total and a number of distinct keys, shrinking or growing, and for one nested condition in each direction.
+- It also goes for `total_at_most` of a field, and for the example "every part and at least 100 kg" above.
 - The longest, the shortest, the tightest, each reach and the count are right for the stretches that qualify, and ties go to the earliest. Nothing qualifies that's empty or outside the list.
-- Each ready-made condition starts with the direction in the table above, and a pair has that of its parts.
+- Each ready-made condition starts with the direction that's listed under "Conditions", and a pair has that of its parts.
 
-**The first stretch,** whenever the call returns:
-- `find_first` gives the first of `find`'s tightest stretches, and none only if no stretch qualifies. That's proved for each ready-made condition, for `both` and `either` of a total and a number of distinct keys, for one nested condition, for a total of a field, and for `both` of that and required counts of a field.
-- With each of those, it refuses a list exactly when `find` does.
-- Its `NegativeAmount` names the first negative amount and its position. That's proved for `total_at_most` by itself and of a field, and for a total that's last in a nested condition.
+**The first stretch:** `find_first` gives the first of `find`'s tightest stretches, and none only if no stretch qualifies. That's proved for each ready-made condition, for `both` and `either` of a total and a number of distinct keys, for one nested condition, for a total of a field, and for the example "every part and at least 100 kg".
 
 **Rankings,** for any result of `find`, whatever its condition:
-- A measure leaves the same stretches qualifying, and every stretch's length is exactly as the table above says.
+- A measure leaves the same stretches qualifying, and every stretch's length is exactly as the table of measures says.
 - By each measure, the best and the best few are what checking every stretch that qualifies would give, ties included. You get fewer than you asked for only when no stretch is left.
 - Each of the best few qualifies, and no two share an item.
 
 **Refusals:**
-- A total refuses a list exactly when it has a negative amount, and so does each of the conditions above that has a total in it.
-- A `NegativeAmount` names the first negative amount and its position. That's proved for a total by itself, of a field, second in a pair, and first or last in a nested condition.
+- If the condition has a total, a list is refused exactly when one of its amounts is negative, wherever it is. That's proved for `find` with the conditions under "The answers", and for `find_first` with those under "The first stretch".
+- A `NegativeAmount` names the first negative amount and its position. That's proved for fewer conditions, and for none with two totals:
+  - In `find`: a total by itself, `total_at_most` of a field, and one pair and two nested conditions that have a total.
+  - In `find_first`: `total_at_most` by itself or of a field, and one nested condition that has a total.
 - `both` and `either` refuse a pair exactly when its directions differ.
 - Times or costs are refused exactly when their count is wrong, a time falls or a cost is negative. The refusal names both counts, or else the first bad value and its position.
 
-**One pass:** each item enters at most once and leaves at most once, in order, and `holds` is never asked of an empty window. The pass never starts again. That's proved whatever a condition answers, if it refuses no item, when it's given straight to `find` or `find_first`, through `.of`, or through two levels of `both` and `either`. For `find_first`, it's also proved beside a condition that may refuse any item.
+**One pass:** each item enters at most once and leaves at most once, in order, and `holds` is never asked of an empty window. The pass never starts again.
+- That's proved for a condition that refuses no item, whatever its `holds` says. It may be given straight to `find` or `find_first`, through `.of`, or through two levels of `both` and `either`. In `find_first`, it may also be paired by `both` with one that does refuse items.
+- It limits the window's moves, and not how often an item is read. `find_first` may also read ahead to the end of the list, to look for a refusal.
 
 **No panics,** unless memory runs out:
 - `find` and `find_first` end, and nothing in them overflows or panics, with each ready-made condition by itself, with a total of a field and with a pair of totals.
