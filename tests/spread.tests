@@ -31,3 +31,23 @@ test "a spread may be too large for an Int" {
   lowest = Int.min_value()
   check_spreads([highest, 0, lowest, -1, highest, lowest], each(highest, highest - 1, 0, lowest))
 }
+
+test "a spread of no readings is 0, whether it's new, they've left or it's been emptied" {
+  (new, verdict) = each(
+    (spread_at_most(0), true),
+    (spread_at_least(0), true),
+    (spread_at_most(-1), false),
+    (spread_at_least(1), false),
+  )
+
+  var condition = new
+  expect condition.holds() == verdict
+
+  for reading in [20, 30] { condition.enter(reading) }
+  for reading in [20, 30] { condition.leave(reading) }
+  expect condition.holds() == verdict
+
+  for reading in [20, 30] { condition.enter(reading) }
+  condition.empty_window()
+  expect condition.holds() == verdict
+}
