@@ -1,6 +1,7 @@
 // This file is only here for its proofs, and the package's users can't import it. Each function
 // calls `find` with a ready-made condition, and claims in plain terms which stretches qualify. Its
-// parts cover directions, refusals, panics, the order of the calls, rankings and `find_first`.
+// parts cover directions, refusals, panics, the order of the calls, rankings, `find_first` and
+// conditions that have no items.
 
 part proved/directions
 part proved/refusals
@@ -8,6 +9,7 @@ part proved/panics
 part proved/order
 part proved/rankings
 part proved/first
+part proved/empty
 
 import ./stretches {
   AllDistinct, Combined, Condition, Direction, Distinct, NegativeAmount, OfField, Ranking, Required,

@@ -49,10 +49,11 @@ pub trait Condition {
       if (old self).has_counted(entered, left) { @has_counted(entered, left + 1) }
     }
 
-  // Whether the items in the window meet the condition. It isn't asked of an empty window.
+  // Whether the items in the window meet the condition. A search doesn't ask that of an empty
+  // window, but a condition that wraps this one may, if it keeps some items from it.
   holds(self) -> Bool
     claim every window: [Self.Item] {
-      if window.size > 0 and @summarizes(window) { result == @is_met_by(window) }
+      if @summarizes(window) { result == @is_met_by(window) }
     }
 
   // It's false only if `enter` would accept this item, whatever is in the window. That lets

@@ -31,6 +31,7 @@ pub Spread is Condition {
   fn holds(self) -> Bool { @limit.admits(i128(@highest.value()) - @lowest.value()) }
 
   spec fn is_met_by(self, stretch: [Int]) -> Bool {
+    if stretch.size == 0 { return @limit.is_met_by(0) }
     match @limit {
       :at_most(most) => every a in stretch {
         every b in stretch { a - b <= most }

@@ -1,7 +1,10 @@
 // A user's own condition may keep some items from a ready-made one, which can leave it with none.
 
-import stretches { Condition, Direction, Stretch, both, find, find_first }
-import stretches { spread_at_least, spread_at_most }
+import stretches { Condition, Direction, Stretch, both, either, find, find_first }
+import stretches { all_distinct, distinct_at_least, distinct_at_most }
+import stretches { contains_all, counts_at_least }
+import stretches { spread_at_least, spread_at_most, total_at_least, total_at_most }
+import ./model { Short, every_list, expect_same_answers }
 
 // It gives the condition inside it only the readings that are there.
 data SkipMissing<C: Condition of Int> { inner: C }
@@ -89,4 +92,69 @@ test "a gap in time can leave only a missing reading in the window" {
   expect found.count() == 10
   expect "{found.tightest()}" == "[0..2, 2..5, 5..6]"
   expect found.longest() == Stretch { start: 2, end: 5 }
+}
+
+// Expects the answers that come from checking every stretch without its missing readings. It also
+// expects the plain verdict on no readings from a condition that's new, drained or emptied.
+fn check_skipping<C: Copy + Condition of Int>(
+  readings: [Int?],
+  inner: C,
+  direction: Direction,
+  passes: fn([Int]) -> Bool,
+) fails C.Failure {
+  expect_same_answers(readings, SkipMissing { inner }, direction, part => passes(present(part)))
+
+  var used = copy inner
+  expect used.holds() == passes([])
+
+  for value in present(readings) { used.enter(value) }
+  for value in present(readings) { used.leave(value) }
+  expect used.holds() == passes([])
+
+  for value in present(readings) { used.enter(value) }
+  used.empty_window()
+  expect used.holds() == passes([])
+}
+
+fn present(readings: [Int?]) -> List<Int> { readings.filter_map(reading => reading) }
+fn spread(values: [Int]) -> i128 { i128(values.max() else 0) - (values.min() else 0) }
+fn kinds(values: [Int]) -> Int { Set.of(values).size }
+
+fn check_spreads(readings: [Int?], limit: Int) {
+  check_skipping(readings, spread_at_most(limit), :shrinking, part => spread(part) <= limit)
+  check_skipping(readings, spread_at_least(limit), :growing, part => spread(part) >= limit)
+}
+
+fn check_each_condition(readings: [Int?], limit: Int) {
+  check_spreads(readings, limit)
+  check_skipping(readings, total_at_most(limit), :shrinking, part => part.sum() <= limit)
+  check_skipping(readings, total_at_least(limit), :growing, part => part.sum() >= limit)
+  check_skipping(readings, distinct_at_most<Int>(limit), :shrinking, part => kinds(part) <= limit)
+  check_skipping(readings, distinct_at_least<Int>(limit), :growing, part => kinds(part) >= limit)
+  check_skipping(readings, all_distinct<Int>(), :shrinking, part => kinds(part) == part.size)
+
+  twos = List.filled(max(limit, 0), 2)
+  for required in [contains_all(twos), counts_at_least(Map.of_pairs([(2, limit)]))] {
+    check_skipping(readings, required, :growing, part => part.count(key => key == 2) >= limit)
+  }
+
+  calm = both(spread_at_most(limit), total_at_most(4))
+  check_skipping(readings, calm, :shrinking, part => spread(part) <= limit and part.sum() <= 4)
+  busy = either(total_at_least(4), spread_at_least(limit))
+  check_skipping(readings, busy, :growing, part => part.sum() >= 4 or spread(part) >= limit)
+}
+
+test "each condition gets the plain answers, wherever a short log's holes are" {
+  limit = each(-1..=3)
+  for readings in every_list<Int?>([none, 0, 2], 4) { check_each_condition(readings, limit) }
+}
+
+type Digit = Int where 0 <= it <= 5
+
+test "so it does on longer logs" (digits: Short<Digit?>, limit: Digit) {
+  check_each_condition(digits.map(digit => digit.map(Int)), limit - 1)
+}
+
+test "so does a spread of any readings" (readings: Short<Int?>, limit: Int) {
+  check_spreads(readings, limit)
 }
