@@ -15,6 +15,8 @@
 9. However large my times or costs are, no length overflows.
 10. When I ask for just the first stretch, I get the first of the tightest that I'd find by checking every stretch.
 11. I'm told that there's no first stretch only when no stretch qualifies.
+12. A ready-made condition that has no items gives a verdict and never panics, and a spread of no readings is 0. That's so whether it's new, has been emptied, or has seen all of its items leave.
+13. If my own condition keeps missing readings from a ready-made one, I get the same stretches as by checking every stretch with its missing readings left out.
 
 ## Other rules
 - If my times or costs are too many or too few, that's the refusal I get, even if one of them also falls or is negative.

@@ -1,4 +1,5 @@
-// Conditions on a stretch's spread, which is its highest value minus its lowest.
+// Conditions on a stretch's spread, which is its highest value minus its lowest. With no values,
+// the spread is 0, as it is with one.
 
 part of stretches
 
@@ -28,7 +29,10 @@ pub Spread is Condition {
     @lowest.leave(item)
   }
 
-  fn holds(self) -> Bool { @limit.admits(i128(@highest.value()) - @lowest.value()) }
+  fn holds(self) -> Bool {
+    is_empty = @highest.is_empty() and @lowest.is_empty()
+    @limit.admits(if is_empty { 0 } else { i128(@highest.value()) - @lowest.value() })
+  }
 
   spec fn is_met_by(self, stretch: [Int]) -> Bool {
     if stretch.size == 0 { return @limit.is_met_by(0) }
@@ -94,4 +98,5 @@ fn Extreme.leave(edit self, value: Int) {
   if @contenders[0] == value { @contenders.pop_front() }
 }
 
+fn Extreme.is_empty(self) -> Bool { @contenders.is_empty() }
 fn Extreme.value(self) -> Int { @contenders[0] }
