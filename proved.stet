@@ -1,7 +1,7 @@
 // This file is only here for its proofs, and the package's users can't import it. Each function
 // calls `find` with a ready-made condition, and claims in plain terms which stretches qualify. Its
-// parts cover directions, refusals, panics, the order of the calls, rankings, `find_first` and
-// conditions that have no items.
+// parts cover directions, refusals, panics, the order of the calls, rankings, `find_first`,
+// conditions that have no items and missing readings.
 
 part proved/directions
 part proved/refusals
@@ -10,6 +10,7 @@ part proved/order
 part proved/rankings
 part proved/first
 part proved/empty
+part proved/missing
 
 import ./stretches {
   AllDistinct, Combined, Condition, Direction, Distinct, NegativeAmount, OfField, Ranking, Required,

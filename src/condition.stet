@@ -87,15 +87,16 @@ pub spec fn means_the_same<C: Condition>(a: C, b: C) -> Bool {
     and every item: C.Item { a.skim_finds(item) == b.skim_finds(item) }
 }
 
-// If the verdict on a stretch has turned, then so has the verdict on any that's around it.
+// If the verdict on a stretch has turned, then so has the verdict on any that's around it. That
+// goes for the verdict on no items too.
 pub spec fn keeps_to<C: Condition>(condition: C, direction: Direction) -> Bool {
   opaque
 
   every outer: [C.Item] {
     outer.any(item => condition.refuses(item))
       or direction.has_turned(condition.is_met_by(outer))
-      or every end in 1..=outer.size {
-        every start in 0..end {
+      or every end in 0..=outer.size {
+        every start in 0..=end {
           not direction.has_turned(condition.is_met_by(outer[start..end]))
         }
       }

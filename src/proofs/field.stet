@@ -26,8 +26,8 @@ proof fn field_keeps_to<T, V, C: Condition of V>(mapped: Mapped<T, V, C>, direct
   claim keeps_to(mapped, direction)
 
   prove every outer: [T] {
-    every end in 1..=outer.size {
-      every start in 0..end {
+    every end in 0..=outer.size {
+      every start in 0..=end {
         if not outer.any(item => mapped.refuses(item))
             and direction.has_turned(mapped.is_met_by(outer[start..end])) {
           direction.has_turned(mapped.is_met_by(outer))

@@ -1,0 +1,142 @@
+// If a user's own condition keeps missing readings from a ready-made one, a search finds what
+// checking every stretch without them would.
+
+part of proved
+
+// README.md's condition, for any type of reading, and with what it means.
+type SkipMissing<V, C: Condition of V> { inner: C }
+
+SkipMissing<V, C> is Condition {
+  fn direction(self) -> Direction {
+    direction = @inner.direction()
+    proof if @is_specified() { skipping_keeps_to(self, direction) }
+    direction
+  }
+
+  fn empty_window(edit self) { @inner.empty_window() }
+
+  fn enter(edit self, reading: V?) fails C.Failure {
+    proof reading_joins(reading)
+    spec before = self
+    if reading is some(value) { @inner.enter(value) }
+
+    // The proofs that nothing panics read this body in place of the claim, so it's a step too.
+    prove every window: [V?] {
+      if before.summarizes(window) { @summarizes(window + [reading]) }
+    }
+  }
+
+  fn leave(edit self, reading: V?) {
+    proof reading_joins(reading)
+    spec before = self
+    if reading is some(value) { @inner.leave(value) }
+    prove every rest: [V?] {
+      if before.summarizes([reading] + rest) { @summarizes(rest) }
+    }
+  }
+
+  fn holds(self) -> Bool { @inner.holds() }
+
+  spec fn is_met_by(self, stretch: [V?]) -> Bool { @inner.is_met_by(present(stretch)) }
+  spec fn refuses(self, reading: V?) -> Bool { reading is some(value) and @inner.refuses(value) }
+  spec fn skim_finds(self, reading: V?) -> Bool { @refuses(reading) }
+  spec fn summarizes(self, window: [V?]) -> Bool { @inner.summarizes(present(window)) }
+  spec fn is_specified(self) -> Bool { @inner.is_specified() }
+}
+
+spec fn present<V>(readings: [V?]) -> [V] {
+  opaque
+
+  claim result.size <= readings.size
+  claim if readings.size > 0 and readings[0] is some(first) {
+    result.size > 0 and identical(result[0], first)
+  }
+
+  readings.filter_map(reading => reading)
+}
+
+proof fn reading_joins<V>(reading: V?) {
+  spec added = if reading is some(value) { [value] } else { [] }
+
+  claim every others: [V?] {
+    identical(present(others + [reading]), present(others) + added)
+  }
+
+  claim every others: [V?] {
+    identical(present([reading] + others), added + present(others))
+  }
+}
+
+// The readings of a part of a log are a part of the log's readings, though maybe an empty one.
+proof fn skipping_keeps_to<V, C: Condition of V>(
+  skipping: SkipMissing<V, C>,
+  direction: Direction,
+) {
+  require stretches.keeps_to(skipping.inner, direction)
+  claim stretches.keeps_to(skipping, direction)
+
+  turned = direction == :growing
+  prove every outer: [V?] {
+    every end in 0..=outer.size {
+      every start in 0..=end {
+        if not outer.any(reading => skipping.refuses(reading))
+            and skipping.is_met_by(outer[start..end]) == turned {
+          skipping.is_met_by(outer) == turned
+        }
+      }
+    }
+  } by {
+    before = present(outer[..start])
+    part = present(outer[start..end])
+    prove identical(outer, outer[..start] + outer[start..end] + outer[end..])
+    prove identical(present(outer), before + part + present(outer[end..]))
+    prove identical(part, present(outer)[before.size..before.size + part.size])
+    prove not present(outer).any(value => skipping.inner.refuses(value))
+    unfold stretches.keeps_to(skipping.inner, direction)
+  }
+}
+
+// This is proved for each type of condition that the functions below give it.
+fn search_with_holes<V, C: Copy + Condition of V>(readings: [V?], inner: C) -> Stretches
+    fails C.Failure {
+  proved require inner.is_specified()
+  claim fails == readings.any(reading => reading is some(value) and inner.refuses(value))
+  claim if succeeds {
+    agrees(result, readings, part => inner.is_met_by(present(part)))
+  }
+
+  // Calling `first_of` has its claims about `find_first` proved for this condition too.
+  condition = SkipMissing<V, C> { inner }
+  _ = first_of(readings, condition)
+  find(readings, condition)
+}
+
+pub fn steady_with_holes(readings: [Int?], limit: Int) -> Stretches {
+  claim agrees(result, readings, part => limit >= 0 and is_within(present(part), limit))
+
+  search_with_holes(readings, stretches.spread_at_most(limit))
+}
+
+pub fn swinging_with_holes(readings: [Int?], limit: Int) -> Stretches {
+  claim agrees(result, readings, part => limit <= 0 or not is_within(present(part), limit - 1))
+
+  search_with_holes(readings, stretches.spread_at_least(limit))
+}
+
+pub fn others_with_holes(
+  numbers: [Int?],
+  names: [Text?],
+  total: Total,
+  kinds: Distinct<Int>,
+  no_repeats: AllDistinct<Text>,
+  required: Required<Text>,
+) {
+  _ = (search_with_holes(names, no_repeats), search_with_holes(names, required))
+  _ = (search_with_holes(numbers, kinds), search_with_holes(numbers, total))
+}
+
+// Neither search panics with a spread, wherever the holes are.
+pub fn search_spreads_with_holes(readings: [Int?], inner: Spread) {
+  condition = SkipMissing<Int, Spread> { inner }
+  _ = (search(readings, condition), search_first(readings, condition))
+}
