@@ -16,7 +16,6 @@ SkipMissing<V, C> is Condition {
   fn empty_window(edit self) { @inner.empty_window() }
 
   fn enter(edit self, reading: V?) fails C.Failure {
-    proof reading_joins(reading)
     spec before = self
     if reading is some(value) { @inner.enter(value) }
 
@@ -92,7 +91,6 @@ proof fn skipping_keeps_to<V, C: Condition of V>(
     prove identical(present(outer), before + part + present(outer[end..]))
     prove identical(part, present(outer)[before.size..before.size + part.size])
     prove not present(outer).any(value => skipping.inner.refuses(value))
-    unfold stretches.keeps_to(skipping.inner, direction)
   }
 }
 
