@@ -54,6 +54,51 @@ test "the shortest run with every part and at least 100 kg" {
 }
 ```
 
+## Missing readings
+To skip missing readings, wrap a ready-made condition in one of your own that gives it only those that are there. You get the same stretches as by checking every stretch with its missing readings left out. A missing reading still has a position, and counts as one of a stretch's items.
+
+```stet
+import acme/stretches { Condition, Direction }
+
+data SkipMissing<C: Condition of Int> { inner: C }
+
+SkipMissing<C> is Condition {
+  fn direction(self) -> Direction { @inner.direction() }
+  fn empty_window(edit self) { @inner.empty_window() }
+
+  fn enter(edit self, reading: Int?) fails C.Failure {
+    if reading is some(value) { @inner.enter(value) }
+  }
+
+  fn leave(edit self, reading: Int?) {
+    if reading is some(value) { @inner.leave(value) }
+  }
+
+  fn holds(self) -> Bool { @inner.holds() }
+}
+
+test "the steady spells in a log with holes" {
+  readings: List<Int?> = [none, 20, 21, 30, none]
+  found = stretches.find(readings, SkipMissing { inner: stretches.spread_at_most(2) })
+  expect "{found.tightest()}" == "[0..3, 3..5]"
+  expect found.qualifies(0, 1)  // It has no readings, so its spread is 0.
+}
+```
+
+For a total, give it 0 for a missing amount instead, so that a refusal names the position in your list.
+
+Skipping can leave a ready-made condition with no items. Its verdict is then the same whether it's new, has been emptied or has seen all of its items leave. Its total, spread or number of distinct keys is 0:
+
+| With no items | Holds |
+|-|-|
+| `total_at_most`, `spread_at_most`, `distinct_at_most` | If the limit is 0 or more. |
+| `total_at_least`, `spread_at_least`, `distinct_at_least` | If the limit is 0 or less. |
+| `all_distinct` | Always. |
+| `contains_all` | If you listed no keys. |
+| `counts_at_least` | If no count is above 0. |
+| `both`, `either` | If both of its parts do, or either does. |
+| `condition.of(field)` | If `condition` does. |
+
 ## Answers
 `find(items, condition)` returns a `Stretches`. A `Stretch` stands for `items[start..end]`, and is never empty.
 
@@ -159,6 +204,10 @@ These hold for every list and limit, with the conditions that each one names. Tw
 
 **The first stretch:** `find_first` gives the first of `find`'s tightest stretches, and none only if no stretch qualifies. That's proved for each ready-made condition, for `both` and `either` of a total and a number of distinct keys, for one nested condition, for a total of a field, and for the example "every part and at least 100 kg".
 
+**No items:** each ready-made condition by itself gives the verdict that's listed under "Missing readings", and doesn't panic. That's so whether it's new, has been emptied, or has seen all of its items leave in order.
+
+**Missing readings,** for a `SkipMissing` like the one above, in proved/missing.stet: around each ready-made condition by itself, the stretches that qualify are exactly those that checking every stretch without its missing readings would find. `find_first` gives the first of the tightest.
+
 **Rankings,** for any result of `find`, whatever its condition:
 - A measure leaves the same stretches qualifying, and every stretch's length is exactly as the table of measures says.
 - By each measure, the best and the best few are what checking every stretch that qualifies would give, ties included. You get fewer than you asked for only when no stretch is left.
@@ -177,13 +226,13 @@ These hold for every list and limit, with the conditions that each one names. Tw
 - It limits the window's moves, and not how often an item is read. `find_first` may also read ahead to the end of the list, to look for a refusal.
 
 **No panics,** unless memory runs out:
-- `find` and `find_first` end, and nothing in them overflows or panics, with each ready-made condition by itself, with a total of a field and with a pair of totals.
+- `find` and `find_first` end, and nothing in them overflows or panics, with each ready-made condition by itself, with a total of a field, with a pair of totals and with a spread inside that `SkipMissing`.
 - The same goes for every question about `find`'s result, except `reach` at a start that has no item.
 - It also goes for ranking that result by any times or costs, except `length` of a stretch that runs past the list.
 
 ## Where the proofs stop
 - Other combinations, keys and fields use the same code, but aren't proved here. If you write a claim about your own call of `find` or `find_first`, Stet proves again, at your types, those of the package's claims that it rests on. test/importer.sh does that, with fields that may panic.
-- Nothing is proved about which stretches meet a condition of your own, or a combination that has one. A search trusts its `direction`, and that its `empty_window` forgets every item.
+- Apart from that `SkipMissing`, nothing is proved about which stretches meet a condition of your own, or a combination that has one. A search trusts its `direction`, and that its `empty_window` forgets every item.
 - Your own calls of `enter`, `leave` and `holds` aren't checked. If an item leaves that isn't the window's first, or you carry on after `enter` has failed, they may panic or give wrong verdicts until `empty_window`.
 - A total works out a `NegativeAmount`'s position by counting the amounts that it's given after `empty_window`. So it trusts a condition of your own to give it one for each item.
 - `stet add` reports 32 unproved guards and a loop that may not end, since it judges each function for any caller and any state. The loop is in the best few, which are proved to end. The guards stay as run-time checks. The proofs above show that none can fail in the searches that they cover. In any other, a slip there would panic and not give a wrong answer.
@@ -191,6 +240,7 @@ These hold for every list and limit, with the conditions that each one names. Tw
 ## What's only tested
 - The answers for conditions of your own, and for other combinations and fields. They're compared with checking every stretch (tests/model.tests), as are those of every possible condition on up to five items.
 - That nothing overflows or panics in other combinations and fields, including at the ends of Int's range.
+- That a search doesn't panic with `SkipMissing` around a condition other than a spread, and its answers around a pair (tests/missing.tests).
 - That the time is linear. test/large.stet runs ten million items through each kind of condition, including fields, Text keys, and rising, falling and equal values.
 - That `find_first` stops early, and that it passes on the refusals of your own conditions (tests/first.tests). test/large_first.stet requires it to take under a tenth of the whole search's time on ten million items, with conditions that can't refuse one. Its memory was only measured by hand.
 - How long ranking takes. test/large_rankings.stet asks for the best and the best million of a million items, by each measure and in both directions, and allows 10 seconds for each.
