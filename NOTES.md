@@ -1,8 +1,5 @@
 # Notes
 
-## Open questions
-- **May the first stretch ignore a negative amount that comes after it?** The ticket wants no searching once the answer is settled, but rule 4 refuses a negative amount wherever it is, and a later one can change the answer: with 5, 9, -9 and a total of at most 8, all three fit. So we keep rule 4, and a condition that can refuse an item still reads the whole list. The alternative is a second call, for lists that I vouch for.
-
 ## Rules that must always hold
 1. I get the same answers as if I had checked every stretch: the longest, the shortest, the tightest, the reach from each start and the count. That's so even if I've used the condition before.
 2. When two stretches tie, I get the earlier one. If they start together too, the longest is the one with more items, and the shortest the one with fewer.

@@ -138,6 +138,36 @@ It refuses the same lists as `find`, even for an item that comes after the first
 | Has a total in it | Reads the remaining amounts, in case one is negative. | 20 to 35 ms |
 | Has one of your own whose `enter` can fail, as when it wraps a total | Moves the window to the end of the list. | About as long as `find` |
 
+### Filling van after van
+**Don't call `find_first` again and again on what's left of a list, if the condition can refuse an item,** as a total can. Each call reads all of the rest, so the time is quadratic. A million deliveries of 20 kg, in vans of 200 kg, took about half a minute that way. It also passes over a delivery that fits no van, as it did the 9 and the 12 above.
+
+Search once instead, and ask for the reach from each van's start. That filled the same 100,000 vans in about 20 ms.
+
+```stet
+import acme/stretches { Stretch }
+
+data FitsNoVan { position: Int }
+
+fn fill_vans(kilos: [Int], capacity: Int) -> List<Stretch> {
+  found = stretches.find(kilos, stretches.total_at_most(capacity))
+  var vans = List<Stretch>(), start = 0
+  while start < kilos.size {
+    // There's no reach from a delivery that's too heavy by itself.
+    van = found.reach(start) else fail FitsNoVan { position: start }
+    vans.push(van)
+    start = van.end
+  }
+
+  vans
+}
+
+test "each van takes as many of the next deliveries as it can" {
+  vans = fill_vans([80, 20, 25, 10, 20, 75, 60, 15], 130)
+  expect "{vans}" == "[0..3, 3..6, 6..8]"
+  expect fill_vans([80, 140, 20], 130) fails FitsNoVan { position: 1 }
+}
+```
+
 ## Ranking by time or cost
 Give a search a measure, and you get a `Ranking`. One search can have any number of them, whatever its condition, and they never change which stretches qualify.
 
