@@ -220,6 +220,8 @@ Of equal lengths, the earlier start wins. With the same start too, the longest i
 
 `length` takes constant time, the best few take n log n for a list of n, and the rest take linear time. On a million random items, the best took under 10 ms, and up to a million of the best took at most 1.6 seconds. A `Ranking` holds 8 bytes for each item, or 16 by time and 24 by cost.
 
+**While the best few are chosen, they take about 32 more bytes for each item, and asking for fewer doesn't lower that,** not even asking for 0. That's by any measure, when a stretch qualifies from every start. It rises as the chosen stretches cover more of the list, and was 58 when every item was chosen as a stretch of its own. On ten million amounts of 20 with `total_at_most(200)`, a program peaked at 160 MB for `by_items().longest()`. For `longest_few(3)` or `longest_few(0)` it peaked at 400 MB, or 485 MB if it still needed its list afterward. So if you want just one, call `longest()` or `shortest()`, which take no extra memory.
+
 ## What's proved
 These hold for every list and limit, with the conditions that each one names. Two things narrow them:
 - A proof is about particular types, which proved.stet and proved/ choose. A field is one that a record stores, and keys are Ints or Texts, but often just one of the two. For example, with `distinct_at_most`, the first stretch and "No panics" are proved for Int keys, and only tested for Text keys.
@@ -273,5 +275,5 @@ These hold for every list and limit, with the conditions that each one names. Tw
 - That a search doesn't panic with `SkipMissing` around a condition other than a spread, and its answers around a pair (tests/missing.tests).
 - That the time is linear. test/large.stet runs ten million items through each kind of condition, including fields, Text keys, and rising, falling and equal values.
 - That `find_first` stops early, and that it passes on the refusals of your own conditions (tests/first.tests). test/large_first.stet requires it to take under a tenth of the whole search's time on ten million items, with conditions that can't refuse one. Its memory was only measured by hand.
-- How long ranking takes. test/large_rankings.stet asks for the best and the best million of a million items, by each measure and in both directions, and allows 10 seconds for each.
+- How long ranking takes. test/large_rankings.stet asks for the best and the best million of a million items, by each measure and in both directions, and allows 10 seconds for each. The memory of the best few was only measured by hand, as was the time to fill van after van.
 - That `reach` panics at a start that has no item (test/reach.sh), that `length` does past the list (test/length.sh), that a condition without `empty_window` doesn't compile (test/empty_window.sh), and that the examples above run in an importing project (test/readme.sh).
