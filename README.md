@@ -130,7 +130,7 @@ test "the first complete set of parts, and what goes in the first van" {
 }
 ```
 
-It refuses the same lists as `find`, even for an item that comes after the first stretch. So what it does once the answer is settled depends on the condition:
+It gives the same refusal as `find`, even if that's your own condition's, and even for an item that comes after the first stretch. So what it does once the answer is settled depends on the condition:
 
 | The condition | Then `find_first` | On ten million items, with the stretch at the start |
 |-|-|-|
