@@ -72,6 +72,17 @@ test "every reading may be missing" {
   expect find_first(readings, unmet) is none
 }
 
+test "a missing reading still counts in a stretch's length, by items and by time" {
+  readings: List<Int?> = [20, 21, 22, none, 30, none]
+  found = find(readings, SkipMissing { inner: spread_at_most(2) })
+  expect "{found.by_items().longest_few(3)}" == "[0..4, 4..6]"
+
+  by_time = found.by_time([0, 1, 2, 3, 20, 60])
+  periods = by_time.longest_few(3)
+  expect "{periods}" == "[3..6, 0..3]"
+  expect periods.map(period => by_time.length(period)) == [57, 2]
+}
+
 data Entry { minute: Int, reading: Int? }
 
 fn minute(entry: Entry) -> Int { entry.minute }

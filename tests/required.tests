@@ -1,4 +1,4 @@
-import stretches { Stretch, contains_all, counts_at_least, find }
+import stretches { Stretch, contains_all, counts_at_least, find, find_first }
 import ./model { Short, every_list, expect_same_answers }
 
 type Part = bolt | nut | washer
@@ -15,6 +15,17 @@ test "the shortest run of deliveries that has every part" {
 
   two_bolts = counts_at_least(Map.of_pairs([(Part.bolt, 2), (Part.nut, 1)]))
   expect "{find(parts, two_bolts).tightest()}" == "[0..5, 4..7]"
+}
+
+test "two wheels and a frame give the same answers, whether they're listed or counted" {
+  parts: List<Text> = ["wheel", "frame", "bolt", "wheel", "wheel", "frame"]
+  counts = Map<Text, Int>.of_pairs([("wheel", 2), ("frame", 1), ("saddle", 0), ("bolt", -1)])
+  condition = each(contains_all<Text>(["wheel", "wheel", "frame"]), counts_at_least(counts))
+  found = find(parts, condition)
+  expect found.count() == 7
+  expect "{found.tightest()}" == "[0..4, 1..5, 3..6]"
+  expect found.shortest() == Stretch { start: 3, end: 6 }
+  expect find_first(parts, condition) == Stretch { start: 0, end: 4 }
 }
 
 test "small counts get the plain answers" {

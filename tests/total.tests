@@ -1,4 +1,4 @@
-import stretches { Condition, Direction, NegativeAmount, Stretch, Total }
+import stretches { Condition, Direction, NegativeAmount, Stretch, Stretches, Total }
 import stretches { find, total_at_least, total_at_most }
 import ./model { Short, every_list, expect_same_answers }
 
@@ -12,6 +12,22 @@ test "the longest stretch within a budget, and the shortest to reach a target" {
   expect find(amounts, total_at_most(7)).longest() == Stretch { start: 0, end: 4 }
   expect find(amounts, total_at_least(8)).shortest() == Stretch { start: 3, end: 5 }
   expect find(amounts, total_at_least(18)).shortest() is none
+}
+
+fn reaches(found: Stretches) -> Text {
+  from_each = List.filled_by(found.item_count(), start => found.reach(start))
+  from_each.map(reach => if reach is some(stretch) { "{stretch}" } else { "none" }).join(", ")
+}
+
+test "a total has a reach from each start, unless no stretch from there qualifies" {
+  amounts = [4, 2, 0, 1, 7, 3]
+  within_budget = find(amounts, total_at_most(6))
+  expect within_budget.count() == 10
+  expect reaches(within_budget) == "0..3, 1..4, 2..4, 3..4, none, 5..6"
+
+  on_target = find(amounts, total_at_least(8))
+  expect on_target.count() == 9
+  expect reaches(on_target) == "0..5, 1..5, 2..5, 3..5, 4..6, none"
 }
 
 test "small totals get the plain answers" {
