@@ -1,4 +1,5 @@
 import stretches { Ranking, Stretch, Stretches, contains_all, distinct_at_most, find }
+import ./helpers { Amount }
 import ./model { Short, every_passing, expect_same_best }
 
 fn with_few_keys(keys: Str, limit: Int) -> Stretches {
@@ -56,7 +57,6 @@ test "a length may be too large for an Int" {
   expect by_cost.longest() == whole and "{by_cost.length(whole)}" == "27670116110564327421"
 }
 
-type Amount = Int where it >= 0
 data Record { amount: u8, time: Int, cost: Amount }
 
 test "times and costs of any size get the plain rankings" (records: Short<Record>, limit: u8) {

@@ -1,11 +1,8 @@
 import stretches { Condition, MixedDirections, NegativeAmount, Stretch, both, either, find }
 import stretches { all_distinct, contains_all, distinct_at_least, distinct_at_most }
 import stretches { spread_at_least, spread_at_most, total_at_least, total_at_most }
-import ./model { Short, every_list, expect_same_answers }
-
-type Digit = Int where 0 <= it <= 9
-
-fn has_gap(part: [Int], gap: Int) -> Bool { part.any(a => part.any(b => a - b >= gap)) }
+import ./helpers { Amount, Digit }
+import ./model { Short, every_list, expect_same_answers, spread_of }
 
 test "both asks for both conditions, and either for one" {
   amounts = [5, 5, 5, 5, 1, 2, 3, 2]
@@ -24,7 +21,7 @@ test "nested shrinking conditions get the plain answers" (
   condition = both(either(total_at_most(total % 32), spread_at_most(gap)), varied)
   expect_same_answers(digits.map(Int), condition, :shrinking, part => {
     kinds = Set.of(part).size
-    (part.sum() <= total % 32 or not has_gap(part, gap + 1)) and (kinds <= 2 or kinds == part.size)
+    (part.sum() <= total % 32 or spread_of(part) <= gap) and (kinds <= 2 or kinds == part.size)
   })
 }
 
@@ -36,7 +33,7 @@ test "nested growing conditions get the plain answers" (
   varied = both(distinct_at_least<Int>(3), contains_all([0, 1]))
   condition = either(both(total_at_least(total % 32), spread_at_least(gap)), varied)
   expect_same_answers(digits.map(Int), condition, :growing, part => {
-    (part.sum() >= total % 32 and has_gap(part, gap))
+    (part.sum() >= total % 32 and spread_of(part) >= gap)
       or (Set.of(part).size >= 3 and part.has(0) and part.has(1))
   })
 }
@@ -93,14 +90,11 @@ test "nothing overflows inside a combination of fields" {
     condition = both(total_at_most(limit).of(amount), steady)
     expect_same_answers(readings, condition, :shrinking, part => {
       levels = part.map(level)
-      is_steady =
-        levels.all(a => levels.all(b => i128(a) - b <= limit)) or Set.of(levels).size <= limit
+      is_steady = spread_of(levels) <= limit or Set.of(levels).size <= limit
       part.map(amount).sum(i128) <= limit and is_steady
     })
   }
 }
-
-type Amount = Int where it >= 0
 
 test "nor inside a combination of every kind, whatever the amounts and limits" (
   pool: [Amount; 4],
@@ -116,13 +110,13 @@ test "nor inside a combination of every kind, whatever the amounts and limits" (
   small = either(total_at_most(total), spread_at_most(gap))
   expect_same_answers(amounts, both(few, small), :shrinking, part => {
     (Set.of(part).size <= kinds or Set.of(part).size == part.size)
-      and (part.sum(i128) <= total or part.all(a => part.all(b => a - b <= gap)))
+      and (part.sum(i128) <= total or spread_of(part) <= gap)
   })
 
   many = either(distinct_at_least<Int>(kinds), contains_all<Int>([pool[0]]))
   large = either(total_at_least(total), spread_at_least(gap))
   expect_same_answers(amounts, both(many, large), :growing, part => {
     (Set.of(part).size >= kinds or part.has(pool[0]))
-      and (part.sum(i128) >= total or has_gap(part, gap))
+      and (part.sum(i128) >= total or spread_of(part) >= gap)
   })
 }

@@ -1,8 +1,9 @@
 // Tests of `find_first`. Every test that calls `expect_same_answers` checks its answer too.
 
-import stretches { Condition, Direction, NegativeAmount, Stretch, Total, both, either, find_first }
+import stretches { Condition, Direction, NegativeAmount, Stretch, both, either, find_first }
 import stretches { contains_all, distinct_at_most, spread_at_least, spread_at_most }
 import stretches { total_at_least, total_at_most }
+import ./helpers { Budget, Digit, doubled }
 import ./model { Short }
 
 test "the first complete set of parts isn't the shortest" {
@@ -80,8 +81,6 @@ test "the first run with at most one heavy delivery" {
   expect find_first([80, 20, 25, 75, 10, 10, 10], OneHeavy {}) == Stretch { start: 0, end: 3 }
 }
 
-fn doubled(amount: Int) -> Int { 2 * amount }
-
 test "the search stops at the item that settles the answer" {
   weights = [80, 20, 75, 0]
   expect find_first(weights, OneHeavy {}) == Stretch { start: 0, end: 2 }
@@ -106,19 +105,6 @@ test "a negative amount is refused, even after the first stretch" {
     amount: -2,
   }
 }
-
-// A user's own condition around a total.
-data Budget { total: Total }
-
-Budget is Condition {
-  fn direction(self) -> Direction { @total.direction() }
-  fn empty_window(edit self) { @total.empty_window() }
-  fn enter(edit self, amount: Int) fails NegativeAmount { @total.enter(amount) }
-  fn leave(edit self, amount: Int) { @total.leave(amount) }
-  fn holds(self) -> Bool { @total.holds() }
-}
-
-type Digit = Int where 0 <= it <= 9
 
 test "the first negative amount is named, wherever the total is" (
   before: Short<Digit>,

@@ -1,4 +1,5 @@
 import stretches { FallingTime, NegativeCost, Stretch, Stretches, WrongCostCount, WrongTimeCount }
+import ./helpers { Amount }
 import ./model { Short, every_passing }
 
 // No stretch qualifies, which mustn't matter to a length or a refusal.
@@ -24,9 +25,7 @@ test "any times give the last minus the first" (unsorted: Short<Int>) {
   }
 }
 
-type Cost = Int where it >= 0
-
-test "any costs give their total" (drawn: Short<Cost>) {
+test "any costs give their total" (drawn: Short<Amount>) {
   costs = drawn.map(Int)
   by_cost = search_of(costs.size).by_cost(costs)
   for stretch in every_passing(costs, _ => true) {

@@ -4,7 +4,8 @@ import stretches { Condition, Direction, Stretch, both, either, find, find_first
 import stretches { all_distinct, distinct_at_least, distinct_at_most }
 import stretches { contains_all, counts_at_least }
 import stretches { spread_at_least, spread_at_most, total_at_least, total_at_most }
-import ./model { Short, every_list, expect_same_answers }
+import ./helpers { UpToFive }
+import ./model { Short, every_list, expect_same_answers, spread_of }
 
 // It gives the condition inside it only the readings that are there.
 data SkipMissing<C: Condition of Int> { inner: C }
@@ -128,12 +129,11 @@ fn check_skipping<C: Copy + Condition of Int>(
 }
 
 fn present(readings: [Int?]) -> List<Int> { readings.filter_map(reading => reading) }
-fn spread(values: [Int]) -> i128 { i128(values.max() else 0) - (values.min() else 0) }
 fn kinds(values: [Int]) -> Int { Set.of(values).size }
 
 fn check_spreads(readings: [Int?], limit: Int) {
-  check_skipping(readings, spread_at_most(limit), :shrinking, part => spread(part) <= limit)
-  check_skipping(readings, spread_at_least(limit), :growing, part => spread(part) >= limit)
+  check_skipping(readings, spread_at_most(limit), :shrinking, part => spread_of(part) <= limit)
+  check_skipping(readings, spread_at_least(limit), :growing, part => spread_of(part) >= limit)
 }
 
 fn check_each_condition(readings: [Int?], limit: Int) {
@@ -150,9 +150,9 @@ fn check_each_condition(readings: [Int?], limit: Int) {
   }
 
   calm = both(spread_at_most(limit), total_at_most(4))
-  check_skipping(readings, calm, :shrinking, part => spread(part) <= limit and part.sum() <= 4)
+  check_skipping(readings, calm, :shrinking, part => spread_of(part) <= limit and part.sum() <= 4)
   busy = either(total_at_least(4), spread_at_least(limit))
-  check_skipping(readings, busy, :growing, part => part.sum() >= 4 or spread(part) >= limit)
+  check_skipping(readings, busy, :growing, part => part.sum() >= 4 or spread_of(part) >= limit)
 }
 
 test "each condition gets the plain answers, wherever a short log's holes are" {
@@ -160,10 +160,8 @@ test "each condition gets the plain answers, wherever a short log's holes are" {
   for readings in every_list<Int?>([none, 0, 2], 4) { check_each_condition(readings, limit) }
 }
 
-type Digit = Int where 0 <= it <= 5
-
-test "so it does on longer logs" (digits: Short<Digit?>, limit: Digit) {
-  check_each_condition(digits.map(digit => digit.map(Int)), limit - 1)
+test "so it does on longer logs" (readings: Short<UpToFive?>, limit: UpToFive) {
+  check_each_condition(readings.map(reading => reading.map(Int)), limit - 1)
 }
 
 test "so does a spread of any readings" (readings: Short<Int?>, limit: Int) {

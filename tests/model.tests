@@ -101,6 +101,9 @@ fn is_strictly_inside(inner: Stretch, outer: Stretch) -> Bool {
   inner != outer and outer.start <= inner.start and inner.end <= outer.end
 }
 
+// The highest value minus the lowest, or 0 if there are none.
+pub fn spread_of(values: [Int]) -> i128 { i128(values.max() else 0) - (values.min() else 0) }
+
 // Every list of the given values, up to a size.
 pub fn every_list<T: Copy + Owned>(values: [T], max_size: Int) -> List<List<T>> {
   var lists = [List<T>()].list(), at = 0

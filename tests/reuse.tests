@@ -1,9 +1,8 @@
 // `enter` and `leave` are public, so a condition may have been used before `find` gets it.
 
 import stretches { Condition, NegativeAmount, both, either, find }
+import ./helpers { UpToFive, doubled }
 import ./model { Short }
-
-type Digit = Int where 0 <= it <= 5
 
 // The first `gone` of the earlier items leave again, and the rest stay in the window.
 fn expect_use_is_forgotten<C: Copy + Condition of Int>(
@@ -22,8 +21,6 @@ fn expect_use_is_forgotten<C: Copy + Condition of Int>(
   expect stretches.find_first(items, used) == expected.tightest().first()
 }
 
-fn doubled(amount: Int) -> Int { 2 * amount }
-
 test "an item that entered earlier isn't counted" {
   var condition = stretches.total_at_most(5)
   condition.enter(4)
@@ -38,13 +35,13 @@ test "nor is one that half of a pair took, and the other half refused" {
 }
 
 test "a used condition gets a new one's answers" (
-  earlier_digits: Short<Digit>,
-  gone: Digit,
-  digits: Short<Digit>,
-  limit: Digit,
+  drawn_earlier: Short<UpToFive>,
+  gone: UpToFive,
+  drawn_items: Short<UpToFive>,
+  limit: UpToFive,
 ) {
-  earlier = earlier_digits.map(Int)
-  items = digits.map(Int)
+  earlier = drawn_earlier.map(Int)
+  items = drawn_items.map(Int)
   total = stretches.total_at_most(3 * limit)
   spread = stretches.spread_at_most(limit)
   distinct = stretches.distinct_at_most<Int>(limit)

@@ -1,14 +1,9 @@
 import stretches { Stretch, find, spread_at_least, spread_at_most }
-import ./model { Short, every_list, expect_same_answers }
-
-fn spread(values: [Int]) -> i128 {
-  sorted = values.sorted()
-  i128(sorted[sorted.size - 1]) - sorted[0]
-}
+import ./model { Short, every_list, expect_same_answers, spread_of }
 
 fn check_spreads(values: [Int], limit: Int) {
-  expect_same_answers(values, spread_at_most(limit), :shrinking, part => spread(part) <= limit)
-  expect_same_answers(values, spread_at_least(limit), :growing, part => spread(part) >= limit)
+  expect_same_answers(values, spread_at_most(limit), :shrinking, part => spread_of(part) <= limit)
+  expect_same_answers(values, spread_at_least(limit), :growing, part => spread_of(part) >= limit)
 }
 
 test "the longest steady spell, and the quickest swing" {

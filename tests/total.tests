@@ -1,5 +1,6 @@
 import stretches { Condition, Direction, NegativeAmount, Stretch, Stretches, Total }
 import stretches { find, total_at_least, total_at_most }
+import ./helpers { Amount, Budget }
 import ./model { Short, every_list, expect_same_answers }
 
 fn check_totals(amounts: [Int], limit: Int) {
@@ -35,8 +36,6 @@ test "small totals get the plain answers" {
   for amounts in every_list([0, 1, 3], 5) { check_totals(amounts, limit) }
 }
 
-type Amount = Int where it >= 0
-
 test "any totals get the plain answers" (amounts: Short<Amount>, limit: Int) {
   check_totals(amounts.map(amount => Int(amount)), limit)
 }
@@ -52,35 +51,18 @@ test "the first negative amount is refused, even if the answer is settled before
   expect find([5, 0, 9, -2, -3], condition) fails NegativeAmount { position: 3, amount: -2 }
 }
 
-// A user's own condition, which gives its total every amount but one.
-data Skipping { skipped: Int, budget: Total }
-
-Skipping is Condition {
-  fn direction(self) -> Direction { @budget.direction() }
-  fn empty_window(edit self) { @budget.empty_window() }
-
-  fn enter(edit self, amount: Int) fails NegativeAmount {
-    if amount != @skipped { @budget.enter(amount) }
-  }
-
-  fn leave(edit self, amount: Int) {
-    if amount != @skipped { @budget.leave(amount) }
-  }
-
-  fn holds(self) -> Bool { @budget.holds() }
-}
-
 test "a total that my own condition gives every item names the position in my list" {
-  condition = Skipping { skipped: 9, budget: total_at_most(3) }
+  condition = Budget { total: total_at_most(3) }
   expect find([2, 3, 2, -1], condition) fails NegativeAmount { position: 3, amount: -1 }
 }
 
 test "one that it gives only some items counts only those" {
-  condition = Skipping { skipped: 2, budget: total_at_most(3) }
+  condition = Budget { total: total_at_most(3), skipped: 2 }
   expect find([2, 3, 2, -1], condition) fails NegativeAmount { position: 1, amount: -1 }
 }
 
-// Another, which gives its total each leg of a trip, and empties it at a trip that has none.
+// A user's own condition. It gives its total each leg of a trip, and empties it at a trip that has
+// none.
 data Trips { budget: Total }
 
 Trips is Condition {
