@@ -39,7 +39,7 @@ test "a tie for the longest goes to the earlier start, and then to more items" {
   expect by_time.longest() == Stretch { start: 0, end: 3 }
 }
 
-test "the shortest needn't be one of the tightest" {
+test "the shortest stretch by cost needn't be one of the tightest" {
   found = with_all_keys("x a b y", ["a", "b"])
   by_cost = found.by_cost([0, 2, 3, 0])
   expect found.count() == 4 and by_cost.length(Stretch { start: each(0, 1), end: each(3, 4) }) == 5
@@ -75,7 +75,7 @@ test "times and costs of any size get the plain rankings" (records: Short<Record
   }
 }
 
-test "there's no best if no stretch qualifies" {
+test "a ranking has no best stretch if none qualifies" {
   by_time = each(
     with_all_keys("a a a a", ["b"]).by_time([1, 2, 3, 4]),
     with_all_keys("", ["b"]).by_time([]),

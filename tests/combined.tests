@@ -48,7 +48,7 @@ test "a mix of shrinking and growing conditions is refused" {
   expect both(either(growing, contains_all([1])), all_distinct<Int>()) fails MixedDirections {}
 }
 
-test "a negative amount is refused, even if the other condition settles every stretch" {
+test "a pair refuses a negative amount, even if its other condition settles every stretch" {
   expect find([1, -4], either(spread_at_most(99), total_at_most(9))) fails NegativeAmount {
     position: 1,
     amount: -4,
@@ -96,7 +96,7 @@ test "nothing overflows inside a combination of fields" {
   }
 }
 
-test "nor inside a combination of every kind, whatever the amounts and limits" (
+test "nothing overflows inside a combination of every kind, whatever the amounts and limits" (
   pool: [Amount; 4],
   picks: Short<u8>,
   total: Int,

@@ -30,7 +30,7 @@ test "a negative amount in a field is refused" {
 
 fn word_size(word: Str) -> Int { word.size }
 
-test "items may borrow" {
+test "a condition on a field accepts items that borrow" {
   words = "one three by to seven".words().list()
   expect find(words, total_at_most(9).of(word_size)).longest() == Stretch { start: 1, end: 4 }
 }

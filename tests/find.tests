@@ -57,7 +57,11 @@ fn script_of(direction: Direction, spans: Spans) -> Scripted {
   Scripted { direction, triggers: spans.map(((from, more)) => (from, from + more + 1)) }
 }
 
-test "so does any condition on more" (direction: Direction, size: Small, spans: Spans) {
+test "any condition on up to twenty items gets the plain answers" (
+  direction: Direction,
+  size: Small,
+  spans: Spans,
+) {
   script = script_of(direction, spans)
   expect_same_answers(
     List.filled_by(size, at => at),
@@ -81,7 +85,7 @@ test "every possible condition on four items gets the plain rankings, with any t
   }
 }
 
-test "so does any condition on more, with any times and costs" (
+test "any condition on a longer list gets the plain rankings, with any times and costs" (
   direction: Direction,
   widths: [Small; 24],
   drawn: Short<Small>,
@@ -115,7 +119,7 @@ data Row { position: Int }
 
 fn position(row: Row) -> Int { row.position }
 
-test "so do conditions on a field, however they're nested" (
+test "conditions on a field get each item once, in order, however they're nested" (
   direction: Direction,
   size: Small,
   spans: [Spans; 3],

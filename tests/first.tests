@@ -81,7 +81,7 @@ test "the first run with at most one heavy delivery" {
   expect find_first([80, 20, 25, 75, 10, 10, 10], OneHeavy {}) == Stretch { start: 0, end: 3 }
 }
 
-test "the search stops at the item that settles the answer" {
+test "find_first stops at the item that settles the answer" {
   weights = [80, 20, 75, 0]
   expect find_first(weights, OneHeavy {}) == Stretch { start: 0, end: 2 }
 
@@ -89,7 +89,7 @@ test "the search stops at the item that settles the answer" {
   expect find_first(weights, nested) == Stretch { start: 0, end: 2 }
 }
 
-test "so it does beside a total, if no later amount is negative" {
+test "find_first stops moving the window beside a total, if no later amount is negative" {
   condition = both(total_at_most(999).of(doubled), OneHeavy {})
   expect find_first([80, 20, 75, 0], condition) == Stretch { start: 0, end: 2 }
 }
@@ -106,7 +106,7 @@ test "a negative amount is refused, even after the first stretch" {
   }
 }
 
-test "the first negative amount is named, wherever the total is" (
+test "find_first names the first negative amount, wherever the total is" (
   before: Short<Digit>,
   after: Short<Int>,
   limit: Digit,
@@ -129,7 +129,7 @@ test "the first negative amount is named, wherever the total is" (
 
 fn headroom(amount: Int) -> Int { 9 - amount }
 
-test "of two totals' refusals, the earlier in the list is named" {
+test "of two totals' refusals, find_first names the earlier in the list" {
   condition = both(total_at_least(0), total_at_least(0).of(headroom))
   expect find_first([1, 1, 12, -1], condition) fails NegativeAmount { position: 2, amount: -3 }
   expect find_first([1, 1, -1, 12], condition) fails NegativeAmount { position: 2, amount: -1 }
@@ -152,7 +152,7 @@ SameDay is Condition {
   fn holds(self) -> Bool { @days.first() == @days.last() }
 }
 
-test "my own condition refuses what it would in the whole search" {
+test "in find_first, my own condition refuses what it would in the whole search" {
   expect find_first([1, 1, 2, 3, 3], SameDay {}) == Stretch { start: 0, end: 2 }
   expect find_first([1, 1, 2, 3, 2], SameDay {}) fails OutOfOrder { day: 2 }
 }

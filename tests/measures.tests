@@ -16,7 +16,7 @@ test "a stretch has a length by each measure" {
   expect found.by_cost([90, 5, 1, 0]).length(middle) == 6
 }
 
-test "any times give the last minus the first" (unsorted: Short<Int>) {
+test "a length by time is the last time minus the first, for any times" (unsorted: Short<Int>) {
   times = unsorted.sorted()
   by_time = search_of(times.size).by_time(times)
   for stretch in every_passing(times, _ => true) {
@@ -25,7 +25,7 @@ test "any times give the last minus the first" (unsorted: Short<Int>) {
   }
 }
 
-test "any costs give their total" (drawn: Short<Amount>) {
+test "a length by cost is the total of the costs, for any costs" (drawn: Short<Amount>) {
   costs = drawn.map(Int)
   by_cost = search_of(costs.size).by_cost(costs)
   for stretch in every_passing(costs, _ => true) {
@@ -49,7 +49,7 @@ test "too few or too many times or costs are refused, before any is looked at" {
   expect search_of(0).by_cost([-1]) fails WrongCostCount { costs: 1, items: 0 }
 }
 
-test "each refusal says what was wrong" {
+test "each refusal of times or costs says what was wrong" {
   expect "{FallingTime { position: 3, time: 2 }}"
     == "the time 2, at position 3, is below the one before it"
   expect "{NegativeCost { position: 1, cost: -4 }}" == "the cost -4, at position 1, is negative"

@@ -160,10 +160,16 @@ test "each condition gets the plain answers, wherever a short log's holes are" {
   for readings in every_list<Int?>([none, 0, 2], 4) { check_each_condition(readings, limit) }
 }
 
-test "so it does on longer logs" (readings: Short<UpToFive?>, limit: UpToFive) {
+test "each condition gets the plain answers on longer logs with holes" (
+  readings: Short<UpToFive?>,
+  limit: UpToFive,
+) {
   check_each_condition(readings.map(reading => reading.map(Int)), limit - 1)
 }
 
-test "so does a spread of any readings" (readings: Short<Int?>, limit: Int) {
+test "a spread gets the plain answers on a log with holes, whatever its readings" (
+  readings: Short<Int?>,
+  limit: Int,
+) {
   check_spreads(readings, limit)
 }

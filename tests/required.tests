@@ -28,12 +28,12 @@ test "two wheels and a frame give the same answers, whether they're listed or co
   expect find_first(parts, condition) == Stretch { start: 0, end: 4 }
 }
 
-test "small counts get the plain answers" {
+test "small required counts get the plain answers" {
   required = Map.of_pairs([(Part.bolt, each(-1..=2)), (Part.nut, each(0..=2))])
   for parts in every_list(Part.all, 5) { check_counts(parts, required) }
 }
 
-test "any counts get the plain answers" (parts: Short<Part>, required: Map<Part, Int>) {
+test "any required counts get the plain answers" (parts: Short<Part>, required: Map<Part, Int>) {
   check_counts(parts, required)
 }
 
@@ -43,7 +43,7 @@ test "a key that's listed twice has to come twice" (parts: Short<Part>, wanted: 
   })
 }
 
-test "a count may be any Int" {
+test "a required count may be any Int" {
   count = each(Int.min_value(), Int.max_value())
   check_counts([:bolt, :nut, :bolt], Map.of_pairs([(Part.bolt, count)]))
 }

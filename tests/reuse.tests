@@ -21,14 +21,14 @@ fn expect_use_is_forgotten<C: Copy + Condition of Int>(
   expect stretches.find_first(items, used) == expected.tightest().first()
 }
 
-test "an item that entered earlier isn't counted" {
+test "a search doesn't count an item that entered before it" {
   var condition = stretches.total_at_most(5)
   condition.enter(4)
   expect "{find([1, 1, 1, 1], condition).tightest()}" == "[0..4]"
   expect find([1, -1], condition) fails NegativeAmount { position: 1, amount: -1 }
 }
 
-test "nor is one that half of a pair took, and the other half refused" {
+test "a search doesn't count an earlier item that half of a pair took, and the other refused" {
   var condition = both(stretches.spread_at_most(1), stretches.total_at_most(9))
   expect condition.enter(-5) fails NegativeAmount { position: 0, amount: -5 }
   expect "{find([1, 1, 1, 1], condition).tightest()}" == "[0..4]"

@@ -56,7 +56,7 @@ test "a total that my own condition gives every item names the position in my li
   expect find([2, 3, 2, -1], condition) fails NegativeAmount { position: 3, amount: -1 }
 }
 
-test "one that it gives only some items counts only those" {
+test "a total that my own condition gives only some items names the position among those" {
   condition = Budget { total: total_at_most(3), skipped: 2 }
   expect find([2, 3, 2, -1], condition) fails NegativeAmount { position: 1, amount: -1 }
 }
@@ -81,7 +81,7 @@ Trips is Condition {
   fn holds(self) -> Bool { @budget.holds() }
 }
 
-test "one that it gives several amounts for an item, or empties, counts since it was emptied" {
+test "a refusal's position counts each amount that my own condition gave since emptying its total" {
   trips: List<List<Int>> = [[1, 2], [], [3], [4, -1]]
   condition = Trips { budget: total_at_most(99) }
   expect find(trips[..1] + trips[2..], condition) fails NegativeAmount { position: 4, amount: -1 }
