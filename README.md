@@ -276,4 +276,4 @@ These hold for every list and limit, with the conditions that each one names. Tw
 - That the time is linear. test/large.stet runs ten million items through each kind of condition, including fields, Text keys, and rising, falling and equal values.
 - That `find_first` stops early, and that it passes on the refusals of your own conditions (tests/first.tests). test/large_first.stet requires it to take under a tenth of the whole search's time on ten million items, with conditions that can't refuse one. Its memory was only measured by hand.
 - How long ranking takes. test/large_rankings.stet asks for the best and the best million of a million items, by each measure and in both directions, and allows 10 seconds for each. The memory of the best few was only measured by hand, as was the time to fill van after van.
-- That `reach` panics at a start that has no item (test/reach.sh), that `length` does past the list (test/length.sh), that a condition without `empty_window` doesn't compile (test/empty_window.sh), and that the examples above run in an importing project (test/readme.sh).
+- That `reach` panics at a start that has no item and `length` does past the list (test/out_of_range.sh), that a condition without `empty_window` doesn't compile (test/empty_window.sh), and that the examples above run in an importing project (test/readme.sh).
