@@ -61,6 +61,8 @@ pub trait Condition {
   internal may_refuse(self, _item: Self.Item) -> Bool {
     claim if @skim_finds(_item) { result }
 
+    // A user's condition can only be judged by its type. If one that can't fail said true, a pair
+    // of it and a total would have to move the window to the end of the list.
     not (Self.Failure is nothing)
   }
 

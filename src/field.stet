@@ -41,6 +41,8 @@ pub Mapped<T, V, C> is Condition {
   fn holds(self) -> Bool { @inner.holds() }
 
   fn may_refuse(self, item: T) -> Bool {
+    // A pair with a total skims this condition too. If it can't refuse anything, then its field,
+    // which may be slow or panic, isn't read past the first stretch.
     if C.Failure is nothing { return false }
     @inner.may_refuse(read_field(@field, item))
   }

@@ -94,6 +94,16 @@ test "find_first stops moving the window beside a total, if no later amount is n
   expect find_first([80, 20, 75, 0], condition) == Stretch { start: 0, end: 2 }
 }
 
+fn weighed(weight: Int) -> Int {
+  if weight == 0 { panic("the field was read too far") }
+  weight
+}
+
+test "find_first skims no field of a condition that can't refuse an item, even beside a total" {
+  condition = both(spread_at_most(10).of(weighed), total_at_most(999))
+  expect find_first([20, 25, 80, 0], condition) == Stretch { start: 0, end: 2 }
+}
+
 test "a negative amount is refused, even after the first stretch" {
   // With the -9, all three fit, so 0..1 would be wrong.
   expect find_first([5, 9, -9], total_at_most(8)) fails NegativeAmount { position: 2, amount: -9 }
