@@ -267,7 +267,7 @@ These hold for every list and limit, with the conditions that each one names. Tw
 - Apart from that `SkipMissing`, nothing is proved about which stretches meet a condition of your own, or a combination that has one. A search trusts its `direction`, and that its `empty_window` forgets every item.
 - Your own calls of `enter`, `leave` and `holds` aren't checked. If an item leaves that isn't the window's first, or you carry on after `enter` has failed, they may panic or give wrong verdicts until `empty_window`.
 - A total works out a `NegativeAmount`'s position by counting the amounts that it's given after `empty_window`. So it trusts a condition of your own to give it one for each item.
-- `stet add` reports 32 unproved guards and a loop that may not end, since it judges each function for any caller and any state. The loop is in the best few, which are proved to end. The guards stay as run-time checks. The proofs above show that none can fail in the searches that they cover. In any other, a slip there would panic and not give a wrong answer.
+- `stet add` reports 27 unproved guards and a loop that may not end, since it judges each function for any caller and any state. The loop is in the best few, which are proved to end. The guards stay as run-time checks. The proofs above show that none can fail in the searches that they cover. In any other, a slip there would panic and not give a wrong answer.
 
 ## What's only tested
 - The answers for conditions of your own, and for other combinations and fields. They're compared with checking every stretch (tests/model.tests), as are those of every possible condition on up to five items.

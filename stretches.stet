@@ -18,6 +18,7 @@ part src/combined
 part src/proofs/find
 part src/proofs/first
 part src/proofs/answers
+part src/proofs/best
 part src/proofs/few
 part src/proofs/spread
 part src/proofs/keys

@@ -53,21 +53,7 @@ pub fn Stretches.longest(self) -> Stretch? {
     }
   }
 
-  var best: Stretch? = none
-  for start in 0..@turns.size {
-    invariant if best is some(held) { held.start < start and @has(held) }
-    invariant every other: Stretch {
-      if other.start < start and @has(other) {
-        best is some(held) and (-held.size(), held.start) <= (-other.size(), other.start)
-      }
-    }
-
-    candidate = @longest_from(start) else continue
-    if best is some(held) and held.size() >= candidate.size() { continue }
-    best = candidate
-  }
-
-  best
+  @best(:longest, :items)
 }
 
 // The shortest stretch that qualifies, or the earliest of those that tie.
@@ -79,21 +65,7 @@ pub fn Stretches.shortest(self) -> Stretch? {
     }
   }
 
-  var best: Stretch? = none
-  for start in 0..@turns.size {
-    invariant if best is some(held) { held.start < start and @has(held) }
-    invariant every other: Stretch {
-      if other.start < start and @has(other) {
-        best is some(held) and (held.size(), held.start) <= (other.size(), other.start)
-      }
-    }
-
-    candidate = @shortest_from(start) else continue
-    if best is some(held) and held.size() <= candidate.size() { continue }
-    best = candidate
-  }
-
-  best
+  @best(:shortest, :items)
 }
 
 // How far a stretch from this start can go and meet a shrinking condition, or how far it has to go
@@ -109,8 +81,8 @@ pub fn Stretches.reach(self, start: Int) -> Stretch? {
   }
 
   match @direction {
-    :shrinking => @longest_from(start)
-    :growing => @shortest_from(start)
+    :shrinking => @best_from(:longest, start)
+    :growing => @best_from(:shortest, start)
   }
 }
 
@@ -175,16 +147,6 @@ pub spec fn Stretches.is_tightest(self, stretch: Stretch) -> Bool {
 pub spec fn Stretches.count_before(self, position: Int) -> Int {
   range_list(0, position)
     .sum(start => range_list(0, @item_count() + 1).count(end => @qualifies(start, end)))
-}
-
-fn Stretches.longest_from(self, start: Int) -> Stretch? {
-  if @first_end(start) > @last_end(start) { return none }
-  Stretch { start, end: @last_end(start) }
-}
-
-fn Stretches.shortest_from(self, start: Int) -> Stretch? {
-  if @first_end(start) > @last_end(start) { return none }
-  Stretch { start, end: @first_end(start) }
 }
 
 // The stretches that qualify from a start have every end from `first_end` to `last_end`. If there

@@ -2,18 +2,20 @@
 
 part of stretches
 
+import hint
+
 // The longest stretch that qualifies. Ties go to the earlier start, and then to more items.
 pub fn Ranking.longest(self) -> Stretch? {
   claim if @is_valid() { @is_best(:longest, result, []) }
 
-  @best(:longest)
+  @found.best(:longest, @measure)
 }
 
 // The shortest stretch that qualifies. Ties go to the earlier start, and then to fewer items.
 pub fn Ranking.shortest(self) -> Stretch? {
   claim if @is_valid() { @is_best(:shortest, result, []) }
 
-  @best(:shortest)
+  @found.best(:shortest, @measure)
 }
 
 type Goal = longest | shortest
@@ -43,25 +45,33 @@ spec fn Ranking.is_as_good(self, goal: Goal, a: Stretch, b: Stretch) -> Bool {
 // The best stretch from one start. A lower score is better.
 type Candidate { score: i128, stretch: Stretch }
 
-fn is_ahead(a: Candidate, b: Candidate) -> Bool {
-  (a.score, a.stretch.start) < (b.score, b.stretch.start)
+fn Candidate.new(goal: Goal, stretch: Stretch, length: i128) -> Candidate {
+  match goal {
+    :longest => Candidate { score: -length, stretch }
+    :shortest => Candidate { score: length, stretch }
+  }
 }
 
-fn Ranking.best(self, goal: Goal) -> Stretch? {
-  claim if @is_valid() { @is_best(goal, result, []) }
+// The one scan behind every `longest` and `shortest`. It takes a measure and not a Ranking, so that
+// a Stretches needn't be copied into one. It's inline, so that each loop is built for its own goal.
+inline fn Stretches.best(self, goal: Goal, measure: Measure) -> Stretch? {
+  // Times and costs only give a length to a stretch that's inside the list.
+  spec is_measurable = measure is :items or @is_valid()
 
-  size = @found.item_count()
+  proved require measure.is_valid_for(@item_count())
+  claim if is_measurable { @is_best_before(goal, measure, result, @item_count()) }
+
   var best: Candidate? = none
-  for start in 0..size {
-    invariant if best is some(held) { held.stretch.start < start and @is_candidate(goal, held) }
-    invariant every other: Stretch {
-      if @is_valid() and other.start < start and @has(other) {
-        best is some(held) and @is_as_good(goal, held.stretch, other)
-      }
-    }
+  for start in 0..@item_count() {
+    invariant if best is some(held) { held.score == measure.rank(goal, held.stretch).0 }
+    invariant if is_measurable { @is_best_before(goal, measure, best?.stretch, start) }
 
-    candidate = @best_from(goal, start, size) else continue
-    if best is some(held) and is_ahead(held, candidate) { continue }
+    stretch = @best_from(goal, start) else continue
+    candidate = Candidate(goal, stretch, measure.length(stretch))
+
+    // The starts come in order, so a tie goes to the earlier one.
+    if best is some(held) and held.score <= candidate.score { continue }
+    hint.cold_path()  // A new best is rare. Without this, the scan takes up to 45% longer.
     best = candidate
   }
 
@@ -70,38 +80,20 @@ fn Ranking.best(self, goal: Goal) -> Stretch? {
 
 // The best stretch that qualifies, has this start and ends no later than the limit. By every
 // measure, a stretch never gets shorter as it gains items, so that's the first end or the last.
-fn Ranking.best_from(self, goal: Goal, start: Int, limit: Int) -> Candidate? {
-  claim if result is some(best) {
-    @is_candidate(goal, best) and best.stretch.start == start and best.stretch.end <= limit
-  }
-
-  claim every other: Stretch {
-    if @is_valid() and other.start == start and other.end <= limit and @has(other) {
-      result is some(best) and @is_as_good(goal, best.stretch, other)
-    }
-  }
-
-  first_end = @found.first_end(start)
-  last_end = min(@found.last_end(start), limit)
+inline fn Stretches.best_from(
+  self,
+  goal: Goal,
+  start: Int,
+  limit: Int = Int.max_value(),
+) -> Stretch? {
+  first_end = @first_end(start)
+  last_end = min(@last_end(start), limit)
   if first_end > last_end { return none }
 
-  match goal {
-    :longest => {
-      stretch = Stretch { start, end: last_end }
-      Candidate { score: -@length(stretch), stretch }
-    }
-    :shortest => {
-      stretch = Stretch { start, end: first_end }
-      Candidate { score: @length(stretch), stretch }
-    }
+  end = match goal {
+    :longest => last_end
+    :shortest => first_end
   }
-}
 
-spec fn Ranking.is_candidate(self, goal: Goal, candidate: Candidate) -> Bool {
-  stretch = candidate.stretch
-  length = @exact_length(stretch.start, stretch.end)
-  @has(stretch) and match goal {
-    :longest => candidate.score == -length
-    :shortest => candidate.score == length and stretch.end == @found.first_end(stretch.start)
-  }
+  Stretch { start, end }
 }

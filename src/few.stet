@@ -81,7 +81,7 @@ fn Ranking.best_few(self, goal: Goal, up_to: Int) -> List<Stretch> {
     if owners[stretch.start] is not none { continue }
     if owners[stretch.end - 1] is some(limit) {
       proof if @is_valid() { limit_is_in_the_way(self, owners, chosen, stretch, limit) }
-      rest = @best_from(goal, stretch.start, limit) else continue
+      rest = @candidate_from(goal, stretch.start, limit) else continue
       queue.push(rest, is_ahead)
       proof push_adds_one(others, queue.items(), rest)
       proof if @is_valid() {
@@ -105,6 +105,11 @@ fn Ranking.best_few(self, goal: Goal, up_to: Int) -> List<Stretch> {
   chosen
 }
 
+// Of equal scores, the earlier start wins.
+fn is_ahead(a: Candidate, b: Candidate) -> Bool {
+  (a.score, a.stretch.start) < (b.score, b.stretch.start)
+}
+
 fn Ranking.candidates(self, goal: Goal) -> List<Candidate> {
   claim if @is_valid() {
     every candidate in result { @leads_its_start(goal, candidate) }
@@ -123,10 +128,26 @@ fn Ranking.candidates(self, goal: Goal) -> List<Candidate> {
       }
     }
 
-    if @best_from(goal, start, size) is some(candidate) { candidates.push(candidate) }
+    if @candidate_from(goal, start, size) is some(candidate) { candidates.push(candidate) }
   }
 
   candidates
+}
+
+// The start's best stretch that ends no later than the limit, with its score.
+inline fn Ranking.candidate_from(self, goal: Goal, start: Int, limit: Int) -> Candidate? {
+  claim if result is some(best) {
+    @is_candidate(goal, best) and best.stretch.start == start and best.stretch.end <= limit
+  }
+
+  claim every other: Stretch {
+    if @is_valid() and other.start == start and other.end <= limit and @has(other) {
+      result is some(best) and @is_as_good(goal, best.stretch, other)
+    }
+  }
+
+  stretch = try @found.best_from(goal, start, limit)
+  Candidate(goal, stretch, @length(stretch))
 }
 
 fn mark(edit owners: List<Size?>, stretch: Stretch) {

@@ -109,7 +109,11 @@ pub fn Ranking.length(self, stretch: Stretch) -> i128 {
   require stretch.end <= @found.item_count()
   claim result == @exact_length(stretch.start, stretch.end)
 
-  match @measure {
+  @measure.length(stretch)
+}
+
+fn Measure.length(self, stretch: Stretch) -> i128 {
+  match self {
     :items => stretch.size()
     :time(times) => i128(times[stretch.end - 1]) - times[stretch.start]
     :cost(totals) => totals[stretch.end] - totals[stretch.start]
@@ -131,10 +135,14 @@ pub spec fn Ranking.ranks(self, found: Stretches, length: fn(Int, Int) -> Int) -
 
 pub spec fn Ranking.exact_length(self, start: Int, end: Int) -> Int {
   if not (0 <= start < end <= @found.item_count()) { return 0 }
-  match @measure {
+  @measure.exact_length(start, end)
+}
+
+spec fn Measure.exact_length(self, start: Int, end: Int) -> Int {
+  match self {
     :items => end - start
-    :time(times) => times[end - 1] - times[start]
-    :cost(totals) => totals[end] - totals[start]
+    :time(times) => if 0 <= start < end <= times.size { times[end - 1] - times[start] } else { 0 }
+    :cost(totals) => if 0 <= start < end < totals.size { totals[end] - totals[start] } else { 0 }
   }
 }
 

@@ -32,6 +32,15 @@ spec fn shows_at_ends(owners: [Size?], stretch: Stretch) -> Bool {
     })
 }
 
+spec fn Ranking.is_candidate(self, goal: Goal, candidate: Candidate) -> Bool {
+  stretch = candidate.stretch
+  length = @exact_length(stretch.start, stretch.end)
+  @has(stretch) and match goal {
+    :longest => candidate.score == -length
+    :shortest => candidate.score == length and stretch.end == @found.first_end(stretch.start)
+  }
+}
+
 // The candidate may overlap a chosen stretch, but nothing that's left from its start is better.
 spec fn Ranking.can_wait(self, goal: Goal, candidate: Candidate, owners: [Size?]) -> Bool {
   stretch = candidate.stretch
