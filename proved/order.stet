@@ -27,7 +27,7 @@ Watcher is Condition {
   }
 
   fn holds(self) -> Bool {
-    if @start >= @end { panic("asked about an empty window") }
+    if @start >= @end { panic("a search mustn't ask about an empty window") }
     @verdicts.has((@start, @end))
   }
 

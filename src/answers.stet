@@ -28,9 +28,9 @@ pub spec fn Stretches.is_valid(self) -> Bool {
   never_falls(@turns) and every start, turn in @turns { start < turn <= @turns.size + 1 }
 }
 
-spec fn never_falls(turns: [Int]) -> Bool {
-  every later in 0..turns.size {
-    every start in 0..later { turns[start] <= turns[later] }
+spec fn never_falls(values: [Int]) -> Bool {
+  every later in 0..values.size {
+    every earlier in 0..later { values[earlier] <= values[later] }
   }
 }
 

@@ -5,8 +5,8 @@ part of stretches
 // The way in which a stretch can change, and be sure to go on meeting a condition.
 pub type Direction = shrinking | growing
 
-// A condition keeps a summary of the items in a window, such as their total. `find` works on
-// its own copy, so one condition can be used for any number of lists.
+// A condition keeps a summary of the items in a window, such as their total. A search, by `find` or
+// `find_first`, works on its own copy, so one condition can be used for any number of lists.
 //
 // Your own condition needs `direction`, `empty_window`, `enter`, `leave` and `holds`. The claims
 // and the spec members are how the ready-made ones are proved, and by default ask nothing of you.
@@ -18,16 +18,17 @@ pub trait Condition {
   direction(self) -> Direction
     claim if @is_specified() { keeps_to(self, result) }
 
-  // Forgets any items that have entered, also in a condition that this one wraps. `find` calls it
-  // first, since anyone can call `enter`. It has no default, as one that did nothing would let
+  // Forgets any items that have entered, also in a condition that this one wraps. Each search calls
+  // it first, since anyone can call `enter`. It has no default, as one that did nothing would let
   // those items count in every stretch.
   empty_window(edit self)
     claim means_the_same(self, old self)
     claim if (old self).is_specified() { @summarizes([]) }
     claim @has_counted(0, 0)
 
-  // Adds an item at the window's end, or fails to refuse the whole list. Items enter in order, and
-  // none is skipped.
+  // Adds an item at the window's end, or fails to refuse the whole list. A search gives items in
+  // order, but not all of them need arrive: `find_first` may stop early, and a condition that wraps
+  // this one may keep some back.
   enter(edit self, item: Self.Item) fails Self.Failure
     claim means_the_same(self, old self)
     claim every window: [Self.Item] {
@@ -70,7 +71,9 @@ pub trait Condition {
   spec is_met_by(self, _stretch: [Self.Item]) -> Bool { false }
   spec refuses(self, _item: Self.Item) -> Bool { false }
 
-  // The refused items that `may_refuse` is proved not to miss.
+  // The refused items that `may_refuse` is proved not to miss. For a total that's all of them, but
+  // `refuses` can't serve in general. A condition on a field also counts an item as refused if the
+  // field would panic on it or never end, and a skim may not read that field at all.
   spec skim_finds(self, _item: Self.Item) -> Bool { false }
 
   // Whether the condition's state is right for a window that has these items.

@@ -49,11 +49,12 @@ pub Mapped<T, V, C> is Condition {
 
   spec fn is_met_by(self, stretch: [T]) -> Bool { @inner.is_met_by(values_of(@field, stretch)) }
 
-  // `find` doesn't return if an item has no value, so it may as well count as refused.
+  // `enter` doesn't return if an item has no value, so it may as well count as refused.
   spec fn refuses(self, item: T) -> Bool {
     value_of(@field, item).size == 0 or @inner.refuses(value_of(@field, item)[0])
   }
 
+  // Unlike `refuses`, this leaves out an item that has no value, which `may_refuse` may not read.
   spec fn skim_finds(self, item: T) -> Bool {
     value_of(@field, item).size > 0 and @inner.skim_finds(value_of(@field, item)[0])
   }

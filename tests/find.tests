@@ -4,7 +4,7 @@ import stretches { Condition, Direction, Stretch, both, either }
 import ./model { Short, every_list, every_passing, expect_same_answers, expect_same_rankings }
 
 // Stands for any condition at all. Its items are the positions in the list, and the verdict turns
-// when the window covers one of the ranges in `triggers`. It also checks how `find` treats it.
+// when the window covers one of the ranges in `triggers`. It also checks how a search treats it.
 data Scripted { direction: Direction, triggers: List<(Int, Int)>, start: Int = 0, end: Int = 0 }
 
 Scripted is Condition {
@@ -25,7 +25,7 @@ Scripted is Condition {
   }
 
   fn holds(self) -> Bool {
-    if @start == @end { panic("asked about an empty window") }
+    if @start == @end { panic("a search mustn't ask about an empty window") }
     @verdict(@start, @end)
   }
 }

@@ -1,4 +1,4 @@
-// `enter` and `leave` are public, so a condition may have been used before `find` gets it.
+// `enter` and `leave` are public, so a condition may have been used before a search gets it.
 
 import stretches { Condition, NegativeAmount, both, either, find }
 import ./helpers { UpToFive, doubled }
