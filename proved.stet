@@ -1,229 +1,24 @@
-// This file is only here for its proofs, and the package's users can't import it. Each function
-// calls `find` with a ready-made condition, and claims in plain terms which stretches qualify. Its
-// parts cover directions, refusals, panics, the order of the calls, rankings, `find_first`,
-// conditions that have no items and missing readings.
+// The index of the claims about whole calls. They're only here for their proofs, and the package's
+// users can't import them.
 
-part proved/directions
-part proved/refusals
-part proved/panics
-part proved/order
-part proved/rankings
-part proved/first
-part proved/empty
-part proved/missing
+// Each of these parts proves one rule.
+part proved/answers     // Which stretches qualify.
+part proved/first       // The first stretch.
+part proved/refusals    // The amount and the position that a refusal names.
+part proved/panics      // Every call ends without a panic.
+part proved/missing     // Skipping missing readings.
+part proved/empty       // The verdicts on no items.
+part proved/directions  // Which conditions are shrinking, and which growing.
+part proved/order       // One pass.
+part proved/rankings    // The best and the best few, by time and by cost.
+
+// These have the items and the conditions that several of them use.
+part proved/shared/deliveries
+part proved/shared/combinations
+part proved/shared/skip_missing
 
 import ./stretches {
   AllDistinct, Combined, Condition, Direction, Distinct, NegativeAmount, OfField, Ranking, Required,
   Spread, Stretch, Stretches, Total,
 }
 import ./stretches { distinct_count, find, find_first, values_of }
-
-// The stretches that qualify are just those that pass the test.
-spec fn agrees<T: Exact>(found: Stretches, items: [T], passes: fn([T]) -> Bool) -> Bool {
-  found.is_valid() and found.item_count() == items.size and every end in 1..=items.size {
-    every start in 0..end { found.qualifies(start, end) == passes(items[start..end]) }
-  }
-}
-
-pub fn total_at_most(amounts: [Int], limit: Int) -> Stretches {
-  claim fails == amounts.any(amount => amount < 0)
-  claim if succeeds { agrees(result, amounts, part => part.sum() <= limit) }
-
-  find(amounts, stretches.total_at_most(limit))
-}
-
-pub fn total_at_least(amounts: [Int], limit: Int) -> Stretches {
-  claim fails == amounts.any(amount => amount < 0)
-  claim if succeeds { agrees(result, amounts, part => part.sum() >= limit) }
-
-  find(amounts, stretches.total_at_least(limit))
-}
-
-pub fn spread_at_most(values: [Int], limit: Int) -> Stretches {
-  claim agrees(result, values, part => every a in part {
-    every b in part { a - b <= limit }
-  })
-
-  find(values, stretches.spread_at_most(limit))
-}
-
-pub fn spread_at_least(values: [Int], limit: Int) -> Stretches {
-  claim agrees(result, values, part => any a in part {
-    any b in part { a - b >= limit }
-  })
-
-  find(values, stretches.spread_at_least(limit))
-}
-
-pub fn counts_at_least(keys: [Int], required: Map<Int, Int>) -> Stretches {
-  claim agrees(result, keys, part => every key, count in required { part.count_of(key) >= count })
-
-  find(keys, stretches.counts_at_least(required))
-}
-
-pub fn contains_all(keys: [Text], wanted: [Text]) -> Stretches {
-  claim agrees(result, keys, part => every key in wanted {
-    part.count_of(key) >= wanted.count_of(key)
-  })
-
-  find(keys, stretches.contains_all(wanted))
-}
-
-pub fn distinct_at_most(keys: [Text], limit: Int) -> Stretches {
-  claim agrees(result, keys, part => distinct_count(part) <= limit)
-
-  find(keys, stretches.distinct_at_most<Text>(limit))
-}
-
-pub fn distinct_at_least(keys: [Int], limit: Int) -> Stretches {
-  claim agrees(result, keys, part => distinct_count(part) >= limit)
-
-  find(keys, stretches.distinct_at_least<Int>(limit))
-}
-
-pub fn all_distinct(keys: [Text]) -> Stretches {
-  claim agrees(result, keys, part => part.all_distinct(key => key))
-
-  find(keys, stretches.all_distinct<Text>())
-}
-
-pub fn both_shrinking(amounts: [Int], total: Int, kinds: Int) -> Stretches {
-  claim fails == amounts.any(amount => amount < 0)
-  claim if succeeds {
-    agrees(result, amounts, part => part.sum() <= total and distinct_count(part) <= kinds)
-  }
-
-  find(
-    amounts,
-    stretches.both(stretches.total_at_most(total), stretches.distinct_at_most<Int>(kinds)),
-  )
-}
-
-pub fn either_growing(amounts: [Int], total: Int, kinds: Int) -> Stretches {
-  claim fails == amounts.any(amount => amount < 0)
-  claim if succeeds {
-    agrees(result, amounts, part => part.sum() >= total or distinct_count(part) >= kinds)
-  }
-
-  find(
-    amounts,
-    stretches.either(stretches.total_at_least(total), stretches.distinct_at_least<Int>(kinds)),
-  )
-}
-
-pub fn both_growing(amounts: [Int], total: Int, kinds: Int) -> Stretches {
-  claim fails == amounts.any(amount => amount < 0)
-  claim if succeeds {
-    agrees(result, amounts, part => part.sum() >= total and distinct_count(part) >= kinds)
-  }
-
-  find(
-    amounts,
-    stretches.both(stretches.total_at_least(total), stretches.distinct_at_least<Int>(kinds)),
-  )
-}
-
-pub fn either_shrinking(amounts: [Int], total: Int, kinds: Int) -> Stretches {
-  claim fails == amounts.any(amount => amount < 0)
-  claim if succeeds {
-    agrees(result, amounts, part => part.sum() <= total or distinct_count(part) <= kinds)
-  }
-
-  find(
-    amounts,
-    stretches.either(stretches.total_at_most(total), stretches.distinct_at_most<Int>(kinds)),
-  )
-}
-
-pub fn nested_shrinking(amounts: [Int], total: Int, kinds: Int, gap: Int) -> Stretches {
-  claim fails == amounts.any(amount => amount < 0)
-  claim if succeeds {
-    agrees(
-      result,
-      amounts,
-      part => (part.sum() <= total or distinct_count(part) <= kinds)
-        and (is_within(part, gap) or part.all_distinct(key => key)),
-    )
-  }
-
-  small = stretches.either(stretches.total_at_most(total), stretches.distinct_at_most<Int>(kinds))
-  steady = stretches.either(stretches.spread_at_most(gap), stretches.all_distinct<Int>())
-  find(amounts, stretches.both(small, steady))
-}
-
-pub fn nested_growing(amounts: [Int], total: Int, kinds: Int, wanted: Int) -> Stretches {
-  claim fails == amounts.any(amount => amount < 0)
-  claim if succeeds {
-    agrees(
-      result,
-      amounts,
-      part => part.has(wanted) or (part.sum() >= total and distinct_count(part) >= kinds),
-    )
-  }
-
-  large = stretches.both(stretches.total_at_least(total), stretches.distinct_at_least<Int>(kinds))
-  find(amounts, stretches.either(stretches.contains_all([wanted]), large))
-}
-
-spec fn is_within(values: [Int], gap: Int) -> Bool {
-  every a in values {
-    every b in values { a - b <= gap }
-  }
-}
-
-pub data Delivery { part: Text, kilos: Int }
-
-fn part_name(delivery: Delivery) -> Text { delivery.part }
-fn kilos(delivery: Delivery) -> Int { delivery.kilos }
-
-spec fn weight(run: [Delivery]) -> Int {
-  opaque
-
-  run.sum(delivery => delivery.kilos)
-}
-
-spec fn has_parts(run: [Delivery], wanted: [Text]) -> Bool {
-  opaque
-
-  every part in wanted { run.map(part_name).count_of(part) >= wanted.count_of(part) }
-}
-
-proof fn kilos_add_up(run: [Delivery]) { claim values_of(kilos, run).sum() == weight(run) }
-
-fn at_most_kilos(limit: Int) -> OfField<Delivery, Total> {
-  claim every run: [Delivery] { result.is_met_by(run) == (weight(run) <= limit) } by {
-    kilos_add_up(run)
-  }
-
-  stretches.total_at_most(limit).of(kilos)
-}
-
-fn at_least_kilos(limit: Int) -> OfField<Delivery, Total> {
-  claim every run: [Delivery] { result.is_met_by(run) == (weight(run) >= limit) } by {
-    kilos_add_up(run)
-  }
-
-  stretches.total_at_least(limit).of(kilos)
-}
-
-pub fn total_of_field(deliveries: [Delivery], limit: Int) -> Stretches {
-  claim fails == deliveries.any(delivery => delivery.kilos < 0)
-  claim if succeeds { agrees(result, deliveries, run => weight(run) <= limit) }
-
-  find(deliveries, at_most_kilos(limit))
-}
-
-// README.md's second example.
-pub fn both_of_fields(deliveries: [Delivery], wanted: [Text], limit: Int) -> Stretches {
-  claim fails == deliveries.any(delivery => delivery.kilos < 0)
-  claim if succeeds {
-    agrees(result, deliveries, run => has_parts(run, wanted) and weight(run) >= limit)
-  }
-
-  has_every_part = stretches.contains_all(wanted).of(part_name)
-  prove every run: [Delivery] { has_every_part.is_met_by(run) == has_parts(run, wanted) } by {
-    prove values_of(part_name, run) == run.map(part_name)
-  }
-
-  find(deliveries, stretches.both(has_every_part, at_least_kilos(limit)))
-}

@@ -25,8 +25,6 @@ pub fn refusal_by_second(amounts: [Int], condition: Combined<Distinct<Int>, Tota
   find(amounts, condition)
 }
 
-pub type Nested = Combined<Combined<Total, Distinct<Int>>, Combined<Spread, AllDistinct<Int>>>
-
 pub fn refusal_by_nested(amounts: [Int], condition: Nested) -> Stretches {
   claim if condition.is_specified() { fails == amounts.any(amount => amount < 0) }
   claim if condition.is_specified() and fails NegativeAmount(problem) {
@@ -36,8 +34,6 @@ pub fn refusal_by_nested(amounts: [Int], condition: Nested) -> Stretches {
   find(amounts, condition)
 }
 
-pub type DeepTotal = Combined<Required<Int>, Combined<Spread, Total>>
-
 pub fn refusal_by_deep(amounts: [Int], condition: DeepTotal) -> Stretches {
   claim if condition.is_specified() { fails == amounts.any(amount => amount < 0) }
   claim if condition.is_specified() and fails NegativeAmount(problem) {
@@ -45,30 +41,6 @@ pub fn refusal_by_deep(amounts: [Int], condition: DeepTotal) -> Stretches {
   }
 
   find(amounts, condition)
-}
-
-// Those claims ask that a combined condition is specified. These show that real ones are.
-pub fn build_pair(kinds: Distinct<Int>, total: Total) -> Combined<Distinct<Int>, Total> {
-  claim if succeeds { result.is_specified() }
-
-  stretches.both(kinds, total)
-}
-
-pub fn build_nested(
-  total: Total,
-  kinds: Distinct<Int>,
-  spread: Spread,
-  no_repeats: AllDistinct<Int>,
-) -> Nested {
-  claim if succeeds { result.is_specified() }
-
-  stretches.both(stretches.either(total, kinds), stretches.both(spread, no_repeats))
-}
-
-pub fn build_deep(required: Required<Int>, spread: Spread, total: Total) -> DeepTotal {
-  claim if succeeds { result.is_specified() }
-
-  stretches.either(required, stretches.both(spread, total))
 }
 
 pub fn refusal_by_field(deliveries: [Delivery], limit: Int) -> Stretches {
