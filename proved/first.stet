@@ -60,7 +60,7 @@ pub fn first_refusal_by_deep(amounts: [Int], condition: DeepTotal) -> Stretch? {
 }
 
 // This is proved for each type of condition that the functions below give it.
-fn first_of<C: Copy + Condition>(items: [C.Item], condition: C) -> Stretch? fails C.Failure {
+fn first_tightest<C: Copy + Condition>(items: [C.Item], condition: C) -> Stretch? fails C.Failure {
   proved require condition.is_specified()
   claim fails == items.any(item => condition.refuses(item))
   claim if succeeds and find(items, condition) returns found and found.tightest() returns tightest {
@@ -75,29 +75,46 @@ fn first_of<C: Copy + Condition>(items: [C.Item], condition: C) -> Stretch? fail
   first
 }
 
-pub fn first_of_totals(amounts: [Int], condition: Total) { _ = first_of(amounts, condition) }
-pub fn first_of_spreads(values: [Int], condition: Spread) { _ = first_of(values, condition) }
-pub fn first_of_distinct(keys: [Int], condition: Distinct<Int>) { _ = first_of(keys, condition) }
+pub fn first_tightest_for_total(amounts: [Int], total: Total) { _ = first_tightest(amounts, total) }
 
-pub fn first_of_all_distinct(keys: [Text], condition: AllDistinct<Text>) {
-  _ = first_of(keys, condition)
+pub fn first_tightest_for_spread(values: [Int], spread: Spread) {
+  _ = first_tightest(values, spread)
 }
 
-pub fn first_of_required(keys: [Text], condition: Required<Text>) { _ = first_of(keys, condition) }
-
-pub fn first_of_pairs(amounts: [Int], total: Total, kinds: Distinct<Int>) {
-  _ = first_of(amounts, stretches.both(total, kinds))
-  _ = first_of(amounts, stretches.either(total, kinds))
+pub fn first_tightest_for_distinct(keys: [Int], kinds: Distinct<Int>) {
+  _ = first_tightest(keys, kinds)
 }
 
-pub fn first_of_deep(amounts: [Int], required: Required<Int>, spread: Spread, total: Total) {
-  _ = first_of(amounts, build_deep(required, spread, total))
+pub fn first_tightest_for_all_distinct(keys: [Text], no_repeats: AllDistinct<Text>) {
+  _ = first_tightest(keys, no_repeats)
 }
 
-pub fn first_of_field_totals(deliveries: [Delivery], condition: Total) {
-  _ = first_of(deliveries, condition.of(kilos))
+pub fn first_tightest_for_required(keys: [Text], required: Required<Text>) {
+  _ = first_tightest(keys, required)
 }
 
-pub fn first_of_fields(deliveries: [Delivery], required: Required<Text>, total: Total) {
-  _ = first_of(deliveries, stretches.both(required.of(part_name), total.of(kilos)))
+pub fn first_tightest_for_pair(amounts: [Int], total: Total, kinds: Distinct<Int>) {
+  _ = first_tightest(amounts, stretches.both(total, kinds))
+  _ = first_tightest(amounts, stretches.either(total, kinds))
+}
+
+pub fn first_tightest_for_deep_total(
+  amounts: [Int],
+  required: Required<Int>,
+  spread: Spread,
+  total: Total,
+) {
+  _ = first_tightest(amounts, build_deep(required, spread, total))
+}
+
+pub fn first_tightest_for_total_of_field(deliveries: [Delivery], total: Total) {
+  _ = first_tightest(deliveries, total.of(kilos))
+}
+
+pub fn first_tightest_for_two_fields(
+  deliveries: [Delivery],
+  required: Required<Text>,
+  total: Total,
+) {
+  _ = first_tightest(deliveries, stretches.both(required.of(part_name), total.of(kilos)))
 }

@@ -4,7 +4,7 @@
 part of proved
 
 // This is proved for each type of condition that the functions below give it.
-fn search_with_holes<V, C: Copy + Condition of V>(readings: [V?], inner: C) -> Stretches
+fn skips_missing<V, C: Copy + Condition of V>(readings: [V?], inner: C) -> Stretches
     fails C.Failure {
   proved require inner.is_specified()
   claim fails == readings.any(reading => reading is some(value) and inner.refuses(value))
@@ -12,38 +12,34 @@ fn search_with_holes<V, C: Copy + Condition of V>(readings: [V?], inner: C) -> S
     agrees(result, readings, part => inner.is_met_by(present(part)))
   }
 
-  // Calling `first_of` has its claims about `find_first` proved for this condition too.
+  // Calling `first_tightest` has its claims about `find_first` proved for this condition too.
   condition = SkipMissing<V, C> { inner }
-  _ = first_of(readings, condition)
+  _ = first_tightest(readings, condition)
   find(readings, condition)
 }
 
-pub fn steady_with_holes(readings: [Int?], limit: Int) -> Stretches {
+pub fn skips_missing_for_total(amounts: [Int?], total: Total) { _ = skips_missing(amounts, total) }
+
+pub fn skips_missing_for_spread_at_most(readings: [Int?], limit: Int) -> Stretches {
   claim agrees(result, readings, part => limit >= 0 and is_within(present(part), limit))
 
-  search_with_holes(readings, stretches.spread_at_most(limit))
+  skips_missing(readings, stretches.spread_at_most(limit))
 }
 
-pub fn swinging_with_holes(readings: [Int?], limit: Int) -> Stretches {
+pub fn skips_missing_for_spread_at_least(readings: [Int?], limit: Int) -> Stretches {
   claim agrees(result, readings, part => limit <= 0 or not is_within(present(part), limit - 1))
 
-  search_with_holes(readings, stretches.spread_at_least(limit))
+  skips_missing(readings, stretches.spread_at_least(limit))
 }
 
-pub fn others_with_holes(
-  numbers: [Int?],
-  names: [Text?],
-  total: Total,
-  kinds: Distinct<Int>,
-  no_repeats: AllDistinct<Text>,
-  required: Required<Text>,
-) {
-  _ = (search_with_holes(names, no_repeats), search_with_holes(names, required))
-  _ = (search_with_holes(numbers, kinds), search_with_holes(numbers, total))
+pub fn skips_missing_for_distinct(keys: [Int?], kinds: Distinct<Int>) {
+  _ = skips_missing(keys, kinds)
 }
 
-// Neither search panics with a spread, wherever the holes are.
-pub fn search_spreads_with_holes(readings: [Int?], inner: Spread) {
-  condition = SkipMissing<Int, Spread> { inner }
-  _ = (search(readings, condition), search_first(readings, condition))
+pub fn skips_missing_for_all_distinct(keys: [Text?], no_repeats: AllDistinct<Text>) {
+  _ = skips_missing(keys, no_repeats)
+}
+
+pub fn skips_missing_for_required(keys: [Text?], required: Required<Text>) {
+  _ = skips_missing(keys, required)
 }

@@ -3,8 +3,8 @@
 
 part of proved
 
-// This is proved for each type of condition that the functions below give it.
-fn search<C: Condition>(items: [C.Item], take condition: C) -> Stretches fails C.Failure {
+fn find_never_panics<C: Condition>(items: [C.Item], take condition: C) -> Stretches
+    fails C.Failure {
   proved require condition.is_specified()
   claim never panics
   claim terminates
@@ -12,27 +12,8 @@ fn search<C: Condition>(items: [C.Item], take condition: C) -> Stretches fails C
   find(items, condition)
 }
 
-pub fn search_totals(amounts: [Int], condition: Total) { _ = search(amounts, condition) }
-pub fn search_spreads(values: [Int], condition: Spread) { _ = search(values, condition) }
-pub fn search_distinct(keys: [Int], condition: Distinct<Int>) { _ = search(keys, condition) }
-
-pub fn search_all_distinct(keys: [Text], condition: AllDistinct<Text>) {
-  _ = search(keys, condition)
-}
-
-pub fn search_required(keys: [Text], condition: Required<Text>) { _ = search(keys, condition) }
-
-pub fn search_two_totals(amounts: [Int], first: Total, second: Total) {
-  _ = search(amounts, stretches.both(first, second))
-  _ = search(amounts, stretches.either(first, second))
-}
-
-pub fn search_field_totals(deliveries: [Delivery], condition: Total) {
-  _ = search(deliveries, condition.of(kilos))
-}
-
-// The same for `find_first`.
-fn search_first<C: Condition>(items: [C.Item], take condition: C) -> Stretch? fails C.Failure {
+fn find_first_never_panics<C: Condition>(items: [C.Item], take condition: C) -> Stretch?
+    fails C.Failure {
   proved require condition.is_specified()
   claim never panics
   claim terminates
@@ -40,39 +21,49 @@ fn search_first<C: Condition>(items: [C.Item], take condition: C) -> Stretch? fa
   find_first(items, condition)
 }
 
-pub fn search_first_amounts(amounts: [Int], total: Total, other: Total, spread: Spread) {
-  _ = (search_first(amounts, spread), search_first(amounts, total))
-  _ = search_first(amounts, stretches.both(total, other))
-  _ = search_first(amounts, stretches.either(total, other))
+// Those two are proved for each type of condition that the functions below give this one.
+fn no_panics<C: Copy + Condition>(items: [C.Item], condition: C) fails C.Failure {
+  proved require condition.is_specified()
+
+  _ = (find_never_panics(items, condition), find_first_never_panics(items, condition))
 }
 
-pub fn search_first_keys(
-  numbers: [Int],
-  names: [Text],
-  kinds: Distinct<Int>,
-  no_repeats: AllDistinct<Text>,
-  required: Required<Text>,
-) {
-  _ = (search_first(numbers, kinds), search_first(names, no_repeats), search_first(names, required))
+pub fn no_panics_for_total(amounts: [Int], total: Total) { no_panics(amounts, total) }
+pub fn no_panics_for_spread(values: [Int], spread: Spread) { no_panics(values, spread) }
+pub fn no_panics_for_distinct(keys: [Int], kinds: Distinct<Int>) { no_panics(keys, kinds) }
+
+pub fn no_panics_for_all_distinct(keys: [Text], no_repeats: AllDistinct<Text>) {
+  no_panics(keys, no_repeats)
 }
 
-pub fn search_first_field_totals(deliveries: [Delivery], condition: Total) {
-  _ = search_first(deliveries, condition.of(kilos))
+pub fn no_panics_for_required(keys: [Text], required: Required<Text>) { no_panics(keys, required) }
+
+pub fn no_panics_for_two_totals(amounts: [Int], first: Total, second: Total) {
+  no_panics(amounts, stretches.both(first, second))
+  no_panics(amounts, stretches.either(first, second))
 }
 
-pub fn build_required(wanted: [Text], required: Map<Text, Int>) {
+pub fn no_panics_for_total_of_field(deliveries: [Delivery], total: Total) {
+  no_panics(deliveries, total.of(kilos))
+}
+
+pub fn no_panics_for_spread_with_holes(readings: [Int?], spread: Spread) {
+  no_panics(readings, SkipMissing<Int, Spread> { inner: spread })
+}
+
+pub fn building_required_never_panics(wanted: [Text], required: Map<Text, Int>) {
   claim never panics
   claim terminates
 
   _ = (stretches.contains_all(wanted), stretches.counts_at_least(required))
 }
 
-pub fn search_and_ask(values: [Int], condition: Spread, start: Int, end: Int) {
-  ask_everything(find(values, condition), start, end)
+pub fn no_panics_for_questions(values: [Int], condition: Spread, start: Int, end: Int) {
+  questions_never_panic(find(values, condition), start, end)
 }
 
 // `find` claims that its result is valid, whatever the condition.
-fn ask_everything(found: Stretches, start: Int, end: Int) {
+fn questions_never_panic(found: Stretches, start: Int, end: Int) {
   proved require found.is_valid()
   claim never panics
   claim terminates
@@ -84,17 +75,17 @@ fn ask_everything(found: Stretches, start: Int, end: Int) {
 
 pub type Measure = items | time(List<Int>) | cost(List<Int>)
 
-pub fn search_and_rank(
+pub fn no_panics_for_rankings(
   values: [Int],
   condition: Spread,
   measure: Measure,
   up_to: Int,
   stretch: Stretch,
 ) {
-  rank(find(values, condition), measure, up_to, stretch)
+  rankings_never_panic(find(values, condition), measure, up_to, stretch)
 }
 
-fn rank(found: Stretches, measure: Measure, up_to: Int, stretch: Stretch) {
+fn rankings_never_panic(found: Stretches, measure: Measure, up_to: Int, stretch: Stretch) {
   proved require found.is_valid()
   claim never panics
   claim terminates
@@ -105,11 +96,11 @@ fn rank(found: Stretches, measure: Measure, up_to: Int, stretch: Stretch) {
     :cost(costs) => found.by_cost(costs)
   }
 
-  ask_for_the_best(ranking, up_to)
+  best_never_panics(ranking, up_to)
   if stretch.end <= found.item_count() { _ = ranking.length(stretch) }
 }
 
-fn ask_for_the_best(ranking: Ranking, up_to: Int) {
+fn best_never_panics(ranking: Ranking, up_to: Int) {
   proved require ranking.is_valid()
   claim never panics
   claim terminates
