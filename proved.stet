@@ -1,7 +1,8 @@
 // The index of the claims about whole calls. They're only here for their proofs, and the package's
 // users can't import them.
 
-// Each of these parts proves one rule.
+// Each of these parts proves one rule. A proof covers only the types that it's given, so functions
+// are named RULE_for_CONDITION, as in `no_panics_for_spread`.
 part proved/answers     // Which stretches qualify.
 part proved/first       // The first stretch.
 part proved/refusals    // The amount and the position that a refusal names.

@@ -9,21 +9,21 @@ spec fn agrees<T: Exact>(found: Stretches, items: [T], passes: fn([T]) -> Bool) 
   }
 }
 
-pub fn total_at_most(amounts: [Int], limit: Int) -> Stretches {
+pub fn right_stretches_for_total_at_most(amounts: [Int], limit: Int) -> Stretches {
   claim fails == amounts.any(amount => amount < 0)
   claim if succeeds { agrees(result, amounts, part => part.sum() <= limit) }
 
   find(amounts, stretches.total_at_most(limit))
 }
 
-pub fn total_at_least(amounts: [Int], limit: Int) -> Stretches {
+pub fn right_stretches_for_total_at_least(amounts: [Int], limit: Int) -> Stretches {
   claim fails == amounts.any(amount => amount < 0)
   claim if succeeds { agrees(result, amounts, part => part.sum() >= limit) }
 
   find(amounts, stretches.total_at_least(limit))
 }
 
-pub fn spread_at_most(values: [Int], limit: Int) -> Stretches {
+pub fn right_stretches_for_spread_at_most(values: [Int], limit: Int) -> Stretches {
   claim agrees(result, values, part => every a in part {
     every b in part { a - b <= limit }
   })
@@ -31,7 +31,7 @@ pub fn spread_at_most(values: [Int], limit: Int) -> Stretches {
   find(values, stretches.spread_at_most(limit))
 }
 
-pub fn spread_at_least(values: [Int], limit: Int) -> Stretches {
+pub fn right_stretches_for_spread_at_least(values: [Int], limit: Int) -> Stretches {
   claim agrees(result, values, part => any a in part {
     any b in part { a - b >= limit }
   })
@@ -39,13 +39,31 @@ pub fn spread_at_least(values: [Int], limit: Int) -> Stretches {
   find(values, stretches.spread_at_least(limit))
 }
 
-pub fn counts_at_least(keys: [Int], required: Map<Int, Int>) -> Stretches {
+pub fn right_stretches_for_distinct_at_most(keys: [Text], limit: Int) -> Stretches {
+  claim agrees(result, keys, part => distinct_count(part) <= limit)
+
+  find(keys, stretches.distinct_at_most<Text>(limit))
+}
+
+pub fn right_stretches_for_distinct_at_least(keys: [Int], limit: Int) -> Stretches {
+  claim agrees(result, keys, part => distinct_count(part) >= limit)
+
+  find(keys, stretches.distinct_at_least<Int>(limit))
+}
+
+pub fn right_stretches_for_all_distinct(keys: [Text]) -> Stretches {
+  claim agrees(result, keys, part => part.all_distinct(key => key))
+
+  find(keys, stretches.all_distinct<Text>())
+}
+
+pub fn right_stretches_for_counts_at_least(keys: [Int], required: Map<Int, Int>) -> Stretches {
   claim agrees(result, keys, part => every key, count in required { part.count_of(key) >= count })
 
   find(keys, stretches.counts_at_least(required))
 }
 
-pub fn contains_all(keys: [Text], wanted: [Text]) -> Stretches {
+pub fn right_stretches_for_contains_all(keys: [Text], wanted: [Text]) -> Stretches {
   claim agrees(result, keys, part => every key in wanted {
     part.count_of(key) >= wanted.count_of(key)
   })
@@ -53,25 +71,7 @@ pub fn contains_all(keys: [Text], wanted: [Text]) -> Stretches {
   find(keys, stretches.contains_all(wanted))
 }
 
-pub fn distinct_at_most(keys: [Text], limit: Int) -> Stretches {
-  claim agrees(result, keys, part => distinct_count(part) <= limit)
-
-  find(keys, stretches.distinct_at_most<Text>(limit))
-}
-
-pub fn distinct_at_least(keys: [Int], limit: Int) -> Stretches {
-  claim agrees(result, keys, part => distinct_count(part) >= limit)
-
-  find(keys, stretches.distinct_at_least<Int>(limit))
-}
-
-pub fn all_distinct(keys: [Text]) -> Stretches {
-  claim agrees(result, keys, part => part.all_distinct(key => key))
-
-  find(keys, stretches.all_distinct<Text>())
-}
-
-pub fn both_shrinking(amounts: [Int], total: Int, kinds: Int) -> Stretches {
+pub fn right_stretches_for_both_shrinking(amounts: [Int], total: Int, kinds: Int) -> Stretches {
   claim fails == amounts.any(amount => amount < 0)
   claim if succeeds {
     agrees(result, amounts, part => part.sum() <= total and distinct_count(part) <= kinds)
@@ -83,7 +83,7 @@ pub fn both_shrinking(amounts: [Int], total: Int, kinds: Int) -> Stretches {
   )
 }
 
-pub fn either_growing(amounts: [Int], total: Int, kinds: Int) -> Stretches {
+pub fn right_stretches_for_either_growing(amounts: [Int], total: Int, kinds: Int) -> Stretches {
   claim fails == amounts.any(amount => amount < 0)
   claim if succeeds {
     agrees(result, amounts, part => part.sum() >= total or distinct_count(part) >= kinds)
@@ -95,7 +95,7 @@ pub fn either_growing(amounts: [Int], total: Int, kinds: Int) -> Stretches {
   )
 }
 
-pub fn both_growing(amounts: [Int], total: Int, kinds: Int) -> Stretches {
+pub fn right_stretches_for_both_growing(amounts: [Int], total: Int, kinds: Int) -> Stretches {
   claim fails == amounts.any(amount => amount < 0)
   claim if succeeds {
     agrees(result, amounts, part => part.sum() >= total and distinct_count(part) >= kinds)
@@ -107,7 +107,7 @@ pub fn both_growing(amounts: [Int], total: Int, kinds: Int) -> Stretches {
   )
 }
 
-pub fn either_shrinking(amounts: [Int], total: Int, kinds: Int) -> Stretches {
+pub fn right_stretches_for_either_shrinking(amounts: [Int], total: Int, kinds: Int) -> Stretches {
   claim fails == amounts.any(amount => amount < 0)
   claim if succeeds {
     agrees(result, amounts, part => part.sum() <= total or distinct_count(part) <= kinds)
@@ -119,7 +119,12 @@ pub fn either_shrinking(amounts: [Int], total: Int, kinds: Int) -> Stretches {
   )
 }
 
-pub fn nested_shrinking(amounts: [Int], total: Int, kinds: Int, gap: Int) -> Stretches {
+pub fn right_stretches_for_nested_shrinking(
+  amounts: [Int],
+  total: Int,
+  kinds: Int,
+  gap: Int,
+) -> Stretches {
   claim fails == amounts.any(amount => amount < 0)
   claim if succeeds {
     agrees(
@@ -135,7 +140,12 @@ pub fn nested_shrinking(amounts: [Int], total: Int, kinds: Int, gap: Int) -> Str
   find(amounts, stretches.both(small, steady))
 }
 
-pub fn nested_growing(amounts: [Int], total: Int, kinds: Int, wanted: Int) -> Stretches {
+pub fn right_stretches_for_nested_growing(
+  amounts: [Int],
+  total: Int,
+  kinds: Int,
+  wanted: Int,
+) -> Stretches {
   claim fails == amounts.any(amount => amount < 0)
   claim if succeeds {
     agrees(
@@ -155,15 +165,19 @@ spec fn is_within(values: [Int], gap: Int) -> Bool {
   }
 }
 
-pub fn total_of_field(deliveries: [Delivery], limit: Int) -> Stretches {
+pub fn right_stretches_for_total_of_field(deliveries: [Delivery], limit: Int) -> Stretches {
   claim fails == deliveries.any(delivery => delivery.kilos < 0)
   claim if succeeds { agrees(result, deliveries, run => weight(run) <= limit) }
 
   find(deliveries, at_most_kilos(limit))
 }
 
-// README.md's second example.
-pub fn both_of_fields(deliveries: [Delivery], wanted: [Text], limit: Int) -> Stretches {
+// README.md's example, "every part and at least 100 kg".
+pub fn right_stretches_for_two_fields(
+  deliveries: [Delivery],
+  wanted: [Text],
+  limit: Int,
+) -> Stretches {
   claim fails == deliveries.any(delivery => delivery.kilos < 0)
   claim if succeeds {
     agrees(result, deliveries, run => has_parts(run, wanted) and weight(run) >= limit)

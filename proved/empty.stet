@@ -13,7 +13,8 @@ fn empty_verdict<C: Condition>(condition: C) -> Bool {
   condition.holds()
 }
 
-pub fn an_empty_measure_is_0(limit: Int) -> Bool {
+// The total, the spread and the number of distinct keys are all 0.
+pub fn empty_verdict_for_limits(limit: Int) -> Bool {
   claim result
 
   empty_verdict(stretches.total_at_most(limit)) == (limit >= 0)
@@ -24,7 +25,7 @@ pub fn an_empty_measure_is_0(limit: Int) -> Bool {
     and empty_verdict(stretches.distinct_at_least<Int>(limit)) == (limit <= 0)
 }
 
-pub fn no_key_is_there(wanted: [Text], required: Map<Int, Int>) -> Bool {
+pub fn empty_verdict_for_keys(wanted: [Text], required: Map<Int, Int>) -> Bool {
   claim result
 
   empty_verdict(stretches.all_distinct<Text>())

@@ -2,63 +2,6 @@
 
 part of proved
 
-// The answer passes the test, and none that does starts sooner, or as soon and goes further.
-spec fn starts_soonest<T: Exact>(answer: Stretch?, items: [T], passes: fn([T]) -> Bool) -> Bool {
-  (if answer is some(it) { it.end <= items.size and passes(items[it.start..it.end]) } else { true })
-    and every end in 1..=items.size {
-      every start in 0..end {
-        not passes(items[start..end])
-          or (answer is some(it) and (it.start, -it.end) <= (start, -end))
-      }
-    }
-}
-
-// The answer passes the test, and none that does ends sooner, or as soon and starts later.
-spec fn ends_soonest<T: Exact>(answer: Stretch?, items: [T], passes: fn([T]) -> Bool) -> Bool {
-  (if answer is some(it) { it.end <= items.size and passes(items[it.start..it.end]) } else { true })
-    and every end in 1..=items.size {
-      every start in 0..end {
-        not passes(items[start..end])
-          or (answer is some(it) and (it.end, -it.start) <= (end, -start))
-      }
-    }
-}
-
-pub fn first_van(amounts: [Int], limit: Int) -> Stretch? {
-  claim fails == amounts.any(amount => amount < 0)
-  claim if fails NegativeAmount(problem) { names_the_first(problem, amounts) }
-  claim if succeeds { starts_soonest(result, amounts, part => part.sum() <= limit) }
-
-  find_first(amounts, stretches.total_at_most(limit))
-}
-
-pub fn first_complete_set(parts: [Text], wanted: [Text]) -> Stretch? {
-  claim ends_soonest(result, parts, run => every part in wanted {
-    run.count_of(part) >= wanted.count_of(part)
-  })
-
-  find_first(parts, stretches.contains_all(wanted))
-}
-
-pub fn first_van_of_field(deliveries: [Delivery], limit: Int) -> Stretch? {
-  claim fails == deliveries.any(delivery => delivery.kilos < 0)
-  claim if fails NegativeAmount(problem) { names_the_first(problem, deliveries.map(kilos)) }
-  claim if succeeds {
-    starts_soonest(result, deliveries, run => weight(run) <= limit)
-  }
-
-  find_first(deliveries, at_most_kilos(limit))
-}
-
-pub fn first_refusal_by_deep(amounts: [Int], condition: DeepTotal) -> Stretch? {
-  claim if condition.is_specified() { fails == amounts.any(amount => amount < 0) }
-  claim if condition.is_specified() and fails NegativeAmount(problem) {
-    names_the_first(problem, amounts)
-  }
-
-  find_first(amounts, condition)
-}
-
 // This is proved for each type of condition that the functions below give it.
 fn first_tightest<C: Copy + Condition>(items: [C.Item], condition: C) -> Stretch? fails C.Failure {
   proved require condition.is_specified()
@@ -117,4 +60,52 @@ pub fn first_tightest_for_two_fields(
   total: Total,
 ) {
   _ = first_tightest(deliveries, stretches.both(required.of(part_name), total.of(kilos)))
+}
+
+// The rest say what comes first in plain terms, without the help of `find`.
+
+// The answer passes the test, and none that does starts sooner, or as soon and goes further.
+spec fn starts_soonest<T: Exact>(answer: Stretch?, items: [T], passes: fn([T]) -> Bool) -> Bool {
+  (if answer is some(it) { it.end <= items.size and passes(items[it.start..it.end]) } else { true })
+    and every end in 1..=items.size {
+      every start in 0..end {
+        not passes(items[start..end])
+          or (answer is some(it) and (it.start, -it.end) <= (start, -end))
+      }
+    }
+}
+
+// The answer passes the test, and none that does ends sooner, or as soon and starts later.
+spec fn ends_soonest<T: Exact>(answer: Stretch?, items: [T], passes: fn([T]) -> Bool) -> Bool {
+  (if answer is some(it) { it.end <= items.size and passes(items[it.start..it.end]) } else { true })
+    and every end in 1..=items.size {
+      every start in 0..end {
+        not passes(items[start..end])
+          or (answer is some(it) and (it.end, -it.start) <= (end, -start))
+      }
+    }
+}
+
+pub fn starts_soonest_for_total_at_most(amounts: [Int], limit: Int) -> Stretch? {
+  claim fails == amounts.any(amount => amount < 0)
+  claim if succeeds { starts_soonest(result, amounts, part => part.sum() <= limit) }
+
+  find_first(amounts, stretches.total_at_most(limit))
+}
+
+pub fn ends_soonest_for_contains_all(parts: [Text], wanted: [Text]) -> Stretch? {
+  claim ends_soonest(result, parts, run => every part in wanted {
+    run.count_of(part) >= wanted.count_of(part)
+  })
+
+  find_first(parts, stretches.contains_all(wanted))
+}
+
+pub fn starts_soonest_for_total_of_field(deliveries: [Delivery], limit: Int) -> Stretch? {
+  claim fails == deliveries.any(delivery => delivery.kilos < 0)
+  claim if succeeds {
+    starts_soonest(result, deliveries, run => weight(run) <= limit)
+  }
+
+  find_first(deliveries, at_most_kilos(limit))
 }

@@ -34,14 +34,14 @@ Watcher is Condition {
   spec fn has_counted(self, entered: Int, left: Int) -> Bool { @end == entered and @start == left }
 }
 
-pub fn watch(size: Size, direction: Direction, verdicts: Verdicts) {
+pub fn one_pass_for_any_condition(size: Size, direction: Direction, verdicts: Verdicts) {
   claim never panics
 
   _ = find(List.filled_by(size, at => at), Watcher { direction, verdicts })
   _ = find_first(List.filled_by(size, at => at), Watcher { direction, verdicts })
 }
 
-pub fn watch_nested(size: Size, direction: Direction, verdicts: [Verdicts; 3]) {
+pub fn one_pass_for_nested(size: Size, direction: Direction, verdicts: [Verdicts; 3]) {
   claim never panics
 
   positions = List.filled_by(size, at => at)
@@ -62,7 +62,7 @@ pub data Row { position: Int }
 
 fn position(row: Row) -> Int { row.position }
 
-pub fn watch_field(size: Size, direction: Direction, verdicts: Verdicts) {
+pub fn one_pass_for_field(size: Size, direction: Direction, verdicts: Verdicts) {
   claim never panics
 
   rows = List.filled_by(size, at => Row { position: at })
@@ -86,7 +86,7 @@ Refuser is Condition {
   fn holds(self) -> Bool { true }
 }
 
-pub fn watch_past_the_first(
+pub fn one_pass_for_pair_that_refuses(
   size: Size,
   direction: Direction,
   verdicts: Verdicts,

@@ -7,7 +7,7 @@ spec fn has_few_kinds(faults: [Text], limit: Int, period: Stretch) -> Bool {
   period.end <= faults.size and distinct_count(faults[period.start..period.end]) <= limit
 }
 
-pub fn longest_period(faults: [Text], times: [Int], limit: Int) -> Stretch? {
+pub fn longest_by_time_for_distinct_at_most(faults: [Text], times: [Int], limit: Int) -> Stretch? {
   claim if succeeds and result is some(best) { has_few_kinds(faults, limit, best) }
   claim every other: Stretch {
     if succeeds and has_few_kinds(faults, limit, other) {
@@ -17,7 +17,7 @@ pub fn longest_period(faults: [Text], times: [Int], limit: Int) -> Stretch? {
     }
   }
 
-  distinct_at_most(faults, limit).by_time(times).longest()
+  right_stretches_for_distinct_at_most(faults, limit).by_time(times).longest()
 }
 
 spec fn has_many_kinds(parts: [Int], limit: Int, run: Stretch) -> Bool {
@@ -28,7 +28,12 @@ spec fn overlap(a: Stretch, b: Stretch) -> Bool { max(a.start, b.start) < min(a.
 
 // No delivery is counted twice. A run is only left out because it overlaps one that's reported, or
 // because the report is full of runs that cost no more.
-pub fn cheapest_runs(parts: [Int], costs: [Int], limit: Int, up_to: Size) -> List<Stretch> {
+pub fn cheapest_few_for_distinct_at_least(
+  parts: [Int],
+  costs: [Int],
+  limit: Int,
+  up_to: Size,
+) -> List<Stretch> {
   claim if succeeds {
     result.size <= up_to and every run in result { has_many_kinds(parts, limit, run) }
   }
@@ -49,5 +54,5 @@ pub fn cheapest_runs(parts: [Int], costs: [Int], limit: Int, up_to: Size) -> Lis
     }
   }
 
-  distinct_at_least(parts, limit).by_cost(costs).shortest_few(up_to)
+  right_stretches_for_distinct_at_least(parts, limit).by_cost(costs).shortest_few(up_to)
 }
