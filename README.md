@@ -1,36 +1,70 @@
 # stretches
-A Stet package that finds the consecutive stretches of a list that meet a condition: the longest, the shortest, all the tightest, the reach from each start and how many there are. It makes one pass, in which each item enters and leaves a window at most once. You can then rank the stretches by items, time or cost, and get the best few that don't overlap. Or you can ask for just the first stretch.
+This Stet package finds the consecutive stretches of a list that meet a condition. It answers questions such as "What's the longest period with at most three distinct faults?" or "What's the shortest run of deliveries that has every part?"
 
-Add it with `stet add DIR acme/stretches`, where DIR is this folder and `acme` is any scope you like.
+You get the same answers as by checking every stretch, but the package makes just one pass. It moves a *window* along the list, and each item enters and leaves that window at most once.
+
+## Getting started
+Make a project and add this package to it. DIR is this folder, and `acme` is any scope that you like.
+
+```sh
+stet new depot tool empty
+cd depot
+stet add DIR acme/stretches
+```
+
+Put this in src/main.stet. It gives `find` a list and a condition, and then asks about the result.
 
 ```stet
-import acme/stretches { Stretch }
+import acme/stretches
 
-test "the longest period with at most three distinct faults" {
+fn main() {
   faults: List<Text> = ["jam", "leak", "heat", "belt", "leak", "leak", "heat", "jam"]
   found = stretches.find(faults, stretches.distinct_at_most<Text>(3))
-  expect found.longest() == Stretch { start: 1, end: 7 }  // That's faults[1..7].
-  expect found.count() == 28
+  Console.print("{found.count()} periods have at most three distinct faults.")
+  if found.longest() is some(period) {
+    Console.print("The longest is {period}: {faults[period.start..period.end].join(", ")}.")
+  }
 }
 ```
 
-demo/main.stet is a whole program to start from.
+Then `stet run` prints:
+
+```text
+28 periods have at most three distinct faults.
+The longest is 1..7: leak, heat, belt, leak, leak, heat.
+```
+
+The other examples on this page are tests. To run one, save it as src/example.tests and run `stet test`. demo/main.stet is a larger program to start from.
+
+## What `find` returns
+`find(items, condition)` returns a `Stretches`, which knows every stretch that *qualifies*, or meets the condition. A `Stretch` stands for `items[start..end]`, and is never empty. Positions count from 0, so 2..5 is the items at 2, 3 and 4.
+
+A condition is *shrinking* if it stays true as a stretch shrinks, like "at most three faults". It's *growing* if it stays true as a stretch grows, like "has every part".
+
+| Call | Returns |
+|-|-|
+| `longest()`, `shortest()` | The best stretch, the earliest if several tie, or none if none qualifies. |
+| `tightest()` | The stretches that can't gain an item (shrinking) or lose one (growing), earliest first. |
+| `reach(start)` | The longest (shrinking) or shortest (growing) stretch from that start, or none. It panics if no item is at `start`. |
+| `count()` | How many stretches qualify, as an i128. |
+| `qualifies(start, end)` | Whether that stretch does. |
+| `item_count()` | How many items were searched. |
+
+The last two and `reach` take constant time, and the rest take linear time. A `Stretches` holds 8 bytes for each item. On ten million random Ints below 1,000, `find` took 0.1 to 0.5 seconds, depending on the condition.
 
 ## Conditions
-A *shrinking* condition stays true as a stretch shrinks, and a *growing* one stays true as it grows.
+These conditions are ready-made.
 
 | About | Items | Shrinking | Growing |
 |-|-|-|-|
 | The total | Ints, 0 or more | `total_at_most(limit)` | `total_at_least(limit)` |
-| The highest minus the lowest | Ints | `spread_at_most(limit)` | `spread_at_least(limit)` |
+| The spread, or the highest minus the lowest | Ints | `spread_at_most(limit)` | `spread_at_least(limit)` |
 | Distinct keys | Keys of a type K | `distinct_at_most<K>(limit)`, `all_distinct<K>()` | `distinct_at_least<K>(limit)` |
 | Required counts | Keys | | `contains_all(keys)`, `counts_at_least(map)` |
 
 - `both(a, b)` and `either(a, b)` combine two conditions, and can be nested. They fail with `MixedDirections` if one is shrinking and the other growing.
-- `find` fails with `NegativeAmount { position, amount }` if a total is given a negative amount. It names the first one, and its position in your list. The exception is a total that your own condition doesn't give one amount for each item, or empties during a search. It counts the amounts that it was given since it was emptied, so to skip an item, give it 0.
+- `find` fails with `NegativeAmount { position, amount }` if a total is given a negative amount. It names the first one, and its position in your list.
 - `condition.of(field)` applies a condition to your own items. `field` is a named function, and you have to import `Condition`.
-- For a condition of your own, implement `Condition` with `direction`, `empty_window`, `enter`, `leave` and `holds`, as the demo's `FewHeavy` does. Nothing can check that your `direction` is true, and if it isn't, the answers are wrong.
-- Each search starts by calling `empty_window`, so a condition forgets any items that you've passed to its `enter`. If your own condition wraps another, pass that call on.
 
 ```stet
 import acme/stretches { Condition, Stretch }
@@ -54,65 +88,6 @@ test "the shortest run with every part and at least 100 kg" {
 }
 ```
 
-## Missing readings
-To skip missing readings, wrap a ready-made condition in one of your own that gives it only those that are there. You get the same stretches as by checking every stretch with its missing readings left out. A missing reading still has a position, and counts as one of a stretch's items.
-
-```stet
-import acme/stretches { Condition, Direction }
-
-data SkipMissing<C: Condition of Int> { inner: C }
-
-SkipMissing<C> is Condition {
-  fn direction(self) -> Direction { @inner.direction() }
-  fn empty_window(edit self) { @inner.empty_window() }
-
-  fn enter(edit self, reading: Int?) fails C.Failure {
-    if reading is some(value) { @inner.enter(value) }
-  }
-
-  fn leave(edit self, reading: Int?) {
-    if reading is some(value) { @inner.leave(value) }
-  }
-
-  fn holds(self) -> Bool { @inner.holds() }
-}
-
-test "the steady spells in a log with holes" {
-  readings: List<Int?> = [none, 20, 21, 30, none]
-  found = stretches.find(readings, SkipMissing { inner: stretches.spread_at_most(2) })
-  expect "{found.tightest()}" == "[0..3, 3..5]"
-  expect found.qualifies(0, 1)  // It has no readings, so its spread is 0.
-}
-```
-
-For a total, give it 0 for a missing amount instead, so that a refusal names the position in your list.
-
-Skipping can leave a ready-made condition with no items. Its verdict is then the same whether it's new, has been emptied or has seen all of its items leave. Its total, spread or number of distinct keys is 0:
-
-| With no items | Holds |
-|-|-|
-| `total_at_most`, `spread_at_most`, `distinct_at_most` | If the limit is 0 or more. |
-| `total_at_least`, `spread_at_least`, `distinct_at_least` | If the limit is 0 or less. |
-| `all_distinct` | Always. |
-| `contains_all` | If you listed no keys. |
-| `counts_at_least` | If no count is above 0. |
-| `both`, `either` | If both of its parts do, or either does. |
-| `condition.of(field)` | If `condition` does. |
-
-## Answers
-`find(items, condition)` returns a `Stretches`. A `Stretch` stands for `items[start..end]`, and is never empty.
-
-| Call | Returns |
-|-|-|
-| `longest()`, `shortest()` | The best stretch, the earliest if several tie, or none if none qualifies. |
-| `tightest()` | The stretches that can't gain an item (shrinking) or lose one (growing), earliest first. |
-| `reach(start)` | The longest (shrinking) or shortest (growing) stretch from that start, or none. It panics if no item is at `start`. |
-| `count()` | How many stretches qualify, as an i128. |
-| `qualifies(start, end)` | Whether that stretch does. |
-| `item_count()` | How many items were searched. |
-
-The last two and `reach` take constant time, and the rest take linear time. A `Stretches` holds 8 bytes for each item. On ten million random Ints below 1,000, `find` took 0.1 to 0.5 seconds, depending on the condition.
-
 ## Just the first stretch
 `find_first(items, condition)` returns the first of the tightest stretches, or none if no stretch qualifies. For a growing condition, that's the one that ends soonest, starting as late as it can. For a shrinking one, it's the one that starts soonest, going as far as it can. It takes any condition that `find` does, and keeps nothing but the condition's window.
 
@@ -130,13 +105,12 @@ test "the first complete set of parts, and what goes in the first van" {
 }
 ```
 
-It gives the same refusal as `find`, even if that's your own condition's, and even for an item that comes after the first stretch. So what it does once the answer is settled depends on the condition:
+It gives the same refusal as `find`, even for an item that comes after the first stretch. So what it does once the answer is settled depends on the condition:
 
 | The condition | Then `find_first` | On ten million items, with the stretch at the start |
 |-|-|-|
-| Can't refuse an item, whether it's ready-made or yours | Stops. | Under 0.1 ms |
+| Can't refuse an item | Stops. | Under 0.1 ms |
 | Has a total in it | Reads the remaining amounts, in case one is negative. | 20 to 35 ms |
-| Has one of your own whose `enter` can fail, as when it wraps a total | Moves the window to the end of the list. | About as long as `find` |
 
 ### Filling van after van
 **Don't call `find_first` again and again on what's left of a list, if the condition can refuse an item,** as a total can. Each call reads all of the rest, so the time is quadratic. A million deliveries of 20 kg, in vans of 200 kg, took about half a minute that way. It also passes over a delivery that fits no van, as it did the 9 and the 12 above.
@@ -221,6 +195,69 @@ Of equal lengths, the earlier start wins. With the same start too, the longest i
 `length` takes constant time, the best few take n log n for a list of n, and the rest take linear time. On a million random items, the best took under 10 ms, and up to a million of the best took at most 1.6 seconds. A `Ranking` holds 8 bytes for each item, or 16 by time and 24 by cost.
 
 **While the best few are chosen, they take about 32 more bytes for each item, and asking for fewer doesn't lower that,** not even asking for 0. That's by any measure, when a stretch qualifies from every start. It rises as the chosen stretches cover more of the list, and was 58 when every item was chosen as a stretch of its own. On ten million amounts of 20 with `total_at_most(200)`, a program peaked at 160 MB for `by_items().longest()`. For `longest_few(3)` or `longest_few(0)` it peaked at 400 MB, or 485 MB if it still needed its list afterward. So if you want just one, call `longest()` or `shortest()`, which take no extra memory.
+
+## Conditions of your own
+To write a condition, implement `Condition` with these five methods, as the demo's `FewHeavy` does. You can then use it wherever you'd use a ready-made one.
+
+| Method | What it does |
+|-|-|
+| `direction` | Says whether the condition is `:shrinking` or `:growing`. |
+| `empty_window` | Forgets every item. If your condition wraps another, pass this call on. |
+| `enter` | Adds an item at the window's end, or fails to refuse the whole list. |
+| `leave` | Removes the window's first item. |
+| `holds` | Says whether the items in the window meet the condition. |
+
+- **A search trusts your `direction`, and that your `empty_window` forgets every item.** Nothing can check them, and if either is wrong, so are the answers.
+- Each search starts by calling `empty_window`, so a condition forgets any items that you've passed to its `enter`.
+- Your own calls of `enter`, `leave` and `holds` aren't checked. If an item leaves that isn't the window's first, or you carry on after `enter` has failed, they may panic or give wrong verdicts until `empty_window`.
+- A total works out a `NegativeAmount`'s position by counting the amounts that it was given since it was emptied. If your condition doesn't give it one amount for each item, or empties it during a search, that isn't the position in your list. So to skip an item, give the total 0.
+- If your `enter` can't fail, `find_first` stops as early as it does for a ready-made condition. If it can, as when it wraps a total, `find_first` moves the window to the end of the list, to give the same refusal as `find`. That takes about as long as `find` does.
+
+### Missing readings
+To skip missing readings, wrap a ready-made condition in one of your own that gives it only those that are there. You get the same stretches as by checking every stretch with its missing readings left out. A missing reading still has a position, and counts as one of a stretch's items.
+
+```stet
+import acme/stretches { Condition, Direction }
+
+data SkipMissing<C: Condition of Int> { inner: C }
+
+SkipMissing<C> is Condition {
+  fn direction(self) -> Direction { @inner.direction() }
+  fn empty_window(edit self) { @inner.empty_window() }
+
+  fn enter(edit self, reading: Int?) fails C.Failure {
+    if reading is some(value) { @inner.enter(value) }
+  }
+
+  fn leave(edit self, reading: Int?) {
+    if reading is some(value) { @inner.leave(value) }
+  }
+
+  fn holds(self) -> Bool { @inner.holds() }
+}
+
+test "the steady spells in a log with holes" {
+  readings: List<Int?> = [none, 20, 21, 30, none]
+  found = stretches.find(readings, SkipMissing { inner: stretches.spread_at_most(2) })
+  expect "{found.tightest()}" == "[0..3, 3..5]"
+  expect found.qualifies(0, 1)  // It has no readings, so its spread is 0.
+}
+```
+
+For a total, give it 0 for a missing amount instead, so that a refusal names the position in your list.
+
+### Verdicts on no items
+Skipping can leave a ready-made condition with no items. Its verdict is then the same whether it's new, has been emptied or has seen all of its items leave. Its total, spread or number of distinct keys is 0:
+
+| With no items | Holds |
+|-|-|
+| `total_at_most`, `spread_at_most`, `distinct_at_most` | If the limit is 0 or more. |
+| `total_at_least`, `spread_at_least`, `distinct_at_least` | If the limit is 0 or less. |
+| `all_distinct` | Always. |
+| `contains_all` | If you listed no keys. |
+| `counts_at_least` | If no count is above 0. |
+| `both`, `either` | If both of its parts do, or either does. |
+| `condition.of(field)` | If `condition` does. |
 
 ## What's proved
 These hold for every list and limit, with the conditions that each one names. Two things narrow them:

@@ -9,11 +9,16 @@ cd "$project"
 stet new . tool empty
 stet add "$package" acme/stretches
 
-awk '/^```stet$/ { file = "src/example_" ++count ".tests"; next }
+# The first example is a program, and the block of text is what it prints.
+awk '/^```stet$/ { file = ++count == 1 ? "src/main.stet" : "src/example_" count ".tests"; next }
+     /^```text$/ { file = "expected"; next }
      /^```$/ { file = "" }
      file { print > file }' "$package/README.md"
 
-# Each example is one test, and none may go missing.
+stet run > printed
+diff expected printed
+
+# Each of the others is one test, and none may go missing.
 examples=$(grep -c '^test "' "$package/README.md")
 stet test > report 2>&1 || { cat report; exit 1; }
 cat report
