@@ -260,57 +260,69 @@ Skipping can leave a ready-made condition with no items. Its verdict is then the
 | `condition.of(field)` | If `condition` does. |
 
 ## What's proved
-These hold for every list and limit, with the conditions that each one names. Two things narrow them:
-- A proof is about particular types, which proved.stet and proved/ choose. A field is one that a record stores, and keys are Ints or Texts, but often just one of the two. For example, with `distinct_at_most`, the first stretch and "No panics" are proved for Int keys, and only tested for Text keys.
-- A rule about an answer or a refusal is about calls that end without a panic. "No panics", below, lists the calls that always do.
+A proof covers every list and every limit, but only the types that it's given. proved.stet is the index of the proofs. One about an answer or a refusal is about the calls that end without a panic.
 
-**The answers:**
-- With each ready-made condition, the stretches that qualify are exactly those that checking every stretch would find. A condition that you've already called `enter` on starts from an empty window.
-- The same goes for `both` and `either` of a total and a number of distinct keys, shrinking or growing, and for one nested condition in each direction.
-- It also goes for `total_at_most` of a field, and for the example "every part and at least 100 kg" above.
-- The longest, the shortest, the tightest, each reach and the count are right for the stretches that qualify, and ties go to the earliest. Nothing qualifies that's empty or outside the list.
-- Each ready-made condition starts with the direction that's listed under "Conditions", and a pair has that of its parts.
+### For your condition
+The table says which of these four rules are proved for each condition:
+- **Answers:** `find` gives exactly the stretches that checking every stretch would, even if the condition has been used before. With a total, it refuses a list exactly when an amount is negative.
+- **First:** `find_first` gives the first of `find`'s tightest stretches, and none only if no stretch qualifies. With a total, it refuses a list exactly when an amount is negative, wherever that is.
+- **Position:** In both searches, a `NegativeAmount` names the first negative amount and its position.
+- **No panics:** Both searches end, and nothing in them overflows or panics, unless memory runs out.
 
-**The first stretch:** `find_first` gives the first of `find`'s tightest stretches, and none only if no stretch qualifies. That's proved for each ready-made condition, for `both` and `either` of a total and a number of distinct keys, for one nested condition, for a total of a field, and for the example "every part and at least 100 kg".
+"Text keys" or "Int keys" means that the rule is proved for just those, and a dash that the condition refuses nothing. A field is one that a record stores. In a combination, `total`, `spread` and `distinct` may be "at most" or "at least", and keys are Ints unless the row says otherwise.
 
-**No items:** each ready-made condition by itself gives the verdict that's listed under "Missing readings", and doesn't panic. That's so whether it's new, has been emptied, or has seen all of its items leave in order.
+| Condition | Answers | First | Position | No panics |
+|-|-|-|-|-|
+| `total_at_most` | Yes | Yes | Yes | Yes |
+| `total_at_least` | Yes | Yes | Only in `find` | Yes |
+| `spread_at_most`, `spread_at_least` | Yes | Yes | – | Yes |
+| `distinct_at_most` | Text keys | Int keys | – | Int keys |
+| `distinct_at_least` | Int keys | Int keys | – | Int keys |
+| `all_distinct`, `contains_all` | Text keys | Text keys | – | Text keys |
+| `counts_at_least` | Int keys | Text keys | – | Text keys |
+| `total_at_most` of a field | Yes | Yes | Yes | Yes |
+| `total_at_least` of a field | No | Yes | No | Yes |
+| `both` of `contains_all` of a Text field and `total_at_least` of a field | Yes | Yes | No | No |
+| `both(total, distinct)`, `either(total, distinct)` | Yes | Yes | No | No |
+| `both(distinct, total)` | No | No | Only in `find` | No |
+| `both(total, total)`, `either(total, total)` | No | No | No | Yes |
+| `both(either(total, distinct), either(spread, all_distinct))` | Yes | No | No | No |
+| `both(either(total, distinct), both(spread, all_distinct))` | No | No | Only in `find` | No |
+| `either(contains_all([key]), both(total, distinct))` | Yes | No | No | No |
+| `either(contains_all(keys), both(spread, total))`, or with `counts_at_least` | No | Yes | Yes | No |
+| `SkipMissing` around a total | Yes | Yes | No | No |
+| `SkipMissing` around a spread | Yes | Yes | – | Yes |
+| `SkipMissing` around `distinct_at_most` or `distinct_at_least` | Int keys | Int keys | – | No |
+| `SkipMissing` around `all_distinct`, `contains_all` or `counts_at_least` | Text keys | Text keys | – | No |
+| Any other combination, field or condition of your own | No | No | No | No |
 
-**Missing readings,** for a `SkipMissing` like the one above, in proved/missing.stet: around each ready-made condition by itself, the stretches that qualify are exactly those that checking every stretch without its missing readings would find. `find_first` gives the first of the tightest.
+The `SkipMissing` that's proved is in proved/shared/skip_missing.stet. It's the one on this page, but for any type of reading.
 
-**Rankings,** for any result of `find`, whatever its condition:
-- A measure leaves the same stretches qualifying, and every stretch's length is exactly as the table of measures says.
-- By each measure, the best and the best few are what checking every stretch that qualifies would give, ties included. You get fewer than you asked for only when no stretch is left.
-- Each of the best few qualifies, and no two share an item.
+To prove more, write a claim about your own call of `find` or `find_first`. Stet then proves again, at your types, those of the package's claims that yours rests on. test/importer.sh does that, with fields that may panic.
 
-**Refusals:**
-- If the condition has a total, a list is refused exactly when one of its amounts is negative, wherever it is. That's proved for `find` with the conditions under "The answers", and for `find_first` with those under "The first stretch".
-- A `NegativeAmount` names the first negative amount and its position. That's proved for fewer conditions, and for none with two totals:
-  - In `find`: a total by itself, `total_at_most` of a field, and one pair and two nested conditions that have a total.
-  - In `find_first`: `total_at_most` by itself or of a field, and one nested condition that has a total.
-- `both` and `either` refuse a pair exactly when its directions differ.
+### For any result of `find`
+These are proved whatever the condition, given the stretches that the search says qualify:
+- The longest, the shortest, the tightest, each reach and the count are right, and ties go to the earliest. Nothing qualifies that's empty or outside the list.
+- A measure leaves the same stretches qualifying, and gives every stretch its exact length by items, time or cost.
+- By each measure, the best and the best few are what checking every stretch that qualifies would give, ties included. Each of the best few qualifies, and no two share an item. You get fewer than you asked for only when no stretch is left.
 - Times or costs are refused exactly when their count is wrong, a time falls or a cost is negative. The refusal names both counts, or else the first bad value and its position.
+- Every question and ranking ends without a panic, unless memory runs out. The exceptions are `reach` at a start that has no item, and `length` of a stretch that runs past the list.
 
-**One pass:** each item enters at most once and leaves at most once, in order, and `holds` is never asked of an empty window. The pass never starts again.
-- That's proved for a condition that refuses no item, whatever its `holds` says. It may be given straight to `find` or `find_first`, through `.of`, or through two levels of `both` and `either`. In `find_first`, it may also be paired by `both` with one that does refuse items.
-- It limits the window's moves, and not how often an item is read. `find_first` may also read ahead to the end of the list, to look for a refusal.
+### Directions, no items and one pass
+- Each ready-made condition starts with the direction that this page gives it. `both` and `either` refuse a pair exactly when its directions differ, and otherwise the pair has that of its parts.
+- With no items, each ready-made condition by itself gives the verdict that this page lists, and doesn't panic. That's so whether it's new, has been emptied, or has seen all of its items leave in order. For a condition on keys, this and its direction are each proved for one type of key.
+- Each item enters at most once and leaves at most once, in order. A search never starts again, and never asks `holds` of an empty window. That limits the window's moves, and not how often an item is read, since `find_first` may read ahead for a refusal.
+- That single pass is proved for a condition that refuses no item, whatever its `holds` says. It may be given straight to either search, through `.of`, or through two levels of `both` and `either`. In `find_first`, it may also be paired by `both` with one that does refuse items.
 
-**No panics,** unless memory runs out:
-- `find` and `find_first` end, and nothing in them overflows or panics, with each ready-made condition by itself, with a total of a field, with a pair of totals and with a spread inside that `SkipMissing`.
-- The same goes for every question about `find`'s result, except `reach` at a start that has no item.
-- It also goes for ranking that result by any times or costs, except `length` of a stretch that runs past the list.
-
-## Where the proofs stop
-- Other combinations, keys and fields use the same code, but aren't proved here. If you write a claim about your own call of `find` or `find_first`, Stet proves again, at your types, those of the package's claims that it rests on. test/importer.sh does that, with fields that may panic.
-- Apart from that `SkipMissing`, nothing is proved about which stretches meet a condition of your own, or a combination that has one. A search trusts its `direction`, and that its `empty_window` forgets every item.
-- Your own calls of `enter`, `leave` and `holds` aren't checked. If an item leaves that isn't the window's first, or you carry on after `enter` has failed, they may panic or give wrong verdicts until `empty_window`.
-- A total works out a `NegativeAmount`'s position by counting the amounts that it's given after `empty_window`. So it trusts a condition of your own to give it one for each item.
-- `stet add` reports 27 unproved guards and a loop that may not end, since it judges each function for any caller and any state. The loop is in the best few, which are proved to end. The guards stay as run-time checks. The proofs above show that none can fail in the searches that they cover. In any other, a slip there would panic and not give a wrong answer.
+`stet add` reports 27 unproved guards and a loop that may not end, since it judges each function for any caller and any state. The loop is in the best few, which are proved to end. The guards stay as run-time checks, and none can fail in a call that's proved not to panic. In any other, a slip there would panic and not give a wrong answer.
 
 ## What's only tested
-- The answers for conditions of your own, and for other combinations and fields. They're compared with checking every stretch (tests/model.tests), as are those of every possible condition on up to five items.
-- That nothing overflows or panics in other combinations and fields, including at the ends of Int's range.
-- That a search doesn't panic with `SkipMissing` around a condition other than a spread, and its answers around a pair (tests/missing.tests).
-- That the time is linear. test/large.stet runs ten million items through each kind of condition, including fields, Text keys, and rising, falling and equal values.
-- That `find_first` stops early, and that it passes on the refusals of your own conditions (tests/first.tests). test/large_first.stet requires it to take under a tenth of the whole search's time on ten million items, with conditions that can't refuse one. Its memory was only measured by hand.
-- How long ranking takes. test/large_rankings.stet asks for the best and the best million of a million items, by each measure and in both directions, and allows 10 seconds for each. The memory of the best few was only measured by hand, as was the time to fill van after van.
-- That `reach` panics at a start that has no item and `length` does past the list (test/out_of_range.sh), that a condition without `empty_window` doesn't compile (test/empty_window.sh), and that the examples above run in an importing project (test/readme.sh).
+- **Other conditions.** Those that have no proof run the same code as those that do. The tests compare a selection of them with checking every stretch (tests/model.tests): combinations, fields, other keys, conditions of your own, and `SkipMissing` around each ready-made condition and around a pair. They do the same for every possible condition on up to five items.
+- **Panics and refusals with those conditions.** The tests look for overflows at the ends of Int's range, check the position that a refusal names, and check that both searches pass on your own condition's refusals.
+- **That `find_first` stops early** (tests/first.tests). On ten million items, with conditions that can't refuse one, test/large_first.stet requires it to take under a tenth of the whole search's time.
+- **That a search takes linear time.** test/large.stet runs ten million items through each kind of condition, including fields, Text keys, and rising, falling and equal values.
+- **How long ranking takes.** test/large_rankings.stet asks for the best and the best million of a million items, by each measure and in both directions, and allows 10 seconds for each.
+- **That mistakes are stopped.** `reach` and `length` panic outside the list (test/out_of_range.sh), and a condition without `empty_window` doesn't compile (test/empty_window.sh).
+- **That this page's examples run** in an importing project (test/readme.sh).
+
+The figures for memory, and the time to fill van after van, were only measured by hand.
