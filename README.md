@@ -314,7 +314,7 @@ These are proved whatever the condition, given the stretches that the search say
 - Each item enters at most once and leaves at most once, in order. A search never starts again, and never asks `holds` of an empty window. That limits the window's moves, and not how often an item is read, since `find_first` may read ahead for a refusal.
 - That single pass is proved for a condition that refuses no item, whatever its `holds` says. It may be given straight to either search, through `.of`, or through two levels of `both` and `either`. In `find_first`, it may also be paired by `both` with one that does refuse items.
 
-`stet add` reports 27 unproved guards and a loop that may not end, since it judges each function for any caller and any state. The loop is in the best few, which are proved to end. The guards stay as run-time checks, and none can fail in a call that's proved not to panic. In any other, a slip there would panic and not give a wrong answer.
+`stet add` reports 32 unproved guards and a loop that may not end, since it judges each function for any caller and any state. The loop is in the best few, which are proved to end. The guards stay as run-time checks, and none can fail in a call that's proved not to panic. In any other, a slip there would panic and not give a wrong answer.
 
 ## What's only tested
 - **Other conditions.** Those that have no proof run the same code as those that do. The tests compare a selection of them with checking every stretch (tests/model.tests): combinations, fields, other keys, conditions of your own, and `SkipMissing` around each ready-made condition and around a pair. They do the same for every possible condition on up to five items.

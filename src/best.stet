@@ -2,8 +2,6 @@
 
 part of stretches
 
-import hint
-
 // The longest stretch that qualifies. Ties go to the earlier start, and then to more items.
 pub fn Ranking.longest(self) -> Stretch? {
   claim if @is_valid() { @is_best(:longest, result, []) }
@@ -45,10 +43,10 @@ spec fn Ranking.is_as_good(self, goal: Goal, a: Stretch, b: Stretch) -> Bool {
 // The best stretch from one start. A lower score is better.
 type Candidate { score: i128, stretch: Stretch }
 
-fn Candidate.new(goal: Goal, stretch: Stretch, length: i128) -> Candidate {
-  match goal {
-    :longest => Candidate { score: -length, stretch }
-    :shortest => Candidate { score: length, stretch }
+fn Goal.score(self, length: i128) -> i128 {
+  match self {
+    :longest => -length
+    :shortest => length
   }
 }
 
@@ -66,34 +64,34 @@ inline fn Stretches.best(self, goal: Goal, measure: Measure) -> Stretch? {
     invariant if best is some(held) { held.score == measure.rank(goal, held.stretch).0 }
     invariant if is_measurable { @is_best_before(goal, measure, best?.stretch, start) }
 
-    stretch = @best_from(goal, start) else continue
-    candidate = Candidate(goal, stretch, measure.length(stretch))
+    end = @best_end(goal, start) else continue
+    score = goal.score(measure.length(start, end))
 
-    // The starts come in order, so a tie goes to the earlier one.
-    if best is some(held) and held.score <= candidate.score { continue }
-    hint.cold_path()  // A new best is rare. Without this, the scan takes up to 45% longer.
-    best = candidate
+    // The starts come in order, so a tie goes to the earlier one. Only a new best is made into a
+    // Stretch, since making one for each start takes up to 45% longer.
+    if best is some(held) and held.score <= score { continue }
+    best = Candidate { score, stretch: Stretch { start, end } }
   }
 
   best?.stretch
 }
 
-// The best stretch that qualifies, has this start and ends no later than the limit. By every
-// measure, a stretch never gets shorter as it gains items, so that's the first end or the last.
-inline fn Stretches.best_from(
-  self,
-  goal: Goal,
-  start: Int,
-  limit: Int = Int.max_value(),
-) -> Stretch? {
+const no_limit = Int.max_value()
+
+// The best stretch that qualifies, has this start and ends no later than the limit.
+inline fn Stretches.best_from(self, goal: Goal, start: Int, limit: Int = no_limit) -> Stretch? {
+  Stretch { start, end: try @best_end(goal, start, limit) }
+}
+
+// By every measure, a stretch never gets shorter as it gains items, so the best end is the first
+// or the last.
+inline fn Stretches.best_end(self, goal: Goal, start: Int, limit: Int = no_limit) -> Int? {
   first_end = @first_end(start)
   last_end = min(@last_end(start), limit)
   if first_end > last_end { return none }
 
-  end = match goal {
+  match goal {
     :longest => last_end
     :shortest => first_end
   }
-
-  Stretch { start, end }
 }

@@ -147,7 +147,7 @@ inline fn Ranking.candidate_from(self, goal: Goal, start: Int, limit: Int) -> Ca
   }
 
   stretch = try @found.best_from(goal, start, limit)
-  Candidate(goal, stretch, @length(stretch))
+  Candidate { score: goal.score(@length(stretch)), stretch }
 }
 
 fn mark(edit owners: List<Size?>, stretch: Stretch) {

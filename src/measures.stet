@@ -109,14 +109,14 @@ pub fn Ranking.length(self, stretch: Stretch) -> i128 {
   require stretch.end <= @found.item_count()
   claim result == @exact_length(stretch.start, stretch.end)
 
-  @measure.length(stretch)
+  @measure.length(stretch.start, stretch.end)
 }
 
-fn Measure.length(self, stretch: Stretch) -> i128 {
+fn Measure.length(self, start: Int, end: Int) -> i128 {
   match self {
-    :items => stretch.size()
-    :time(times) => i128(times[stretch.end - 1]) - times[stretch.start]
-    :cost(totals) => totals[stretch.end] - totals[stretch.start]
+    :items => end - start
+    :time(times) => i128(times[end - 1]) - times[start]
+    :cost(totals) => totals[end] - totals[start]
   }
 }
 

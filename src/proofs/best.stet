@@ -19,6 +19,8 @@ spec fn Stretches.is_best_before(
   answer: Stretch?,
   position: Int,
 ) -> Bool {
+  opaque
+
   (if answer is some(best) { best.start < position and @has(best) } else { true })
     and every other: Stretch {
       not (other.start < position and @has(other))
